@@ -1,0 +1,22 @@
+# Notes
+
+## Open questions about the spec
+- **Would a workshop take a position that it didn't list?** We assume not, since the wrong heat can
+  ruin a load. It goes short instead. A workshop that would take anything lists everything.
+- **Is a turn one position, or a workshop's whole need?** We assume one position, since otherwise
+  there would be a single round and the two ways of taking turns couldn't differ.
+- **Is "going without" getting nothing, or getting too few?** The report gives both risks.
+- **Can a workshop envy a neighbor just for needing more?** We assume not. In each order it counts
+  only as many of the neighbor's positions as it needs itself, best first by its own ranking.
+- **Is envy about the chances, or about one draw?** We assume the chances. After a draw, whoever
+  chose last would nearly always envy whoever chose first.
+
+## Rules that must always hold
+1. No position is given twice in any order.
+2. No position is given to pots that don't fit it.
+3. On its turn a workshop takes the best free position on its list. It never gets more than it
+   needs, and never goes short while a position that it could use stays empty.
+4. Every choosing order is weighed exactly once.
+5. A position's chances, including staying empty, total exactly one.
+6. Envy is judged only by the envious workshop's own ranking.
+7. Rounding never shows a possible thing as impossible, or an uncertain thing as certain.
