@@ -1,0 +1,33 @@
+// The kiln and the workshops that share it.
+
+pub const max_workshops = 8  // This limit comes from the spec.
+
+pub type Position = Size    // An index into a Kiln's positions.
+pub type WorkshopId = Size  // An index into a Kiln's workshops.
+pub type Need = Int where it >= 1
+
+pub type Workshop {
+  pub readonly name: Text,
+  pub readonly need: Need,
+  pub readonly too_tall_for: Set<Position>,
+  pub readonly ranking: List<Position>,  // The positions that it would take, best first.
+}
+  // A workshop would never take a position that its pots don't fit.
+  claim every position in @ranking { not @too_tall_for.has(position) }
+
+// A position that's both preferred and too low is left out of the ranking.
+pub fn Workshop.new(
+  take name: Text,
+  need: Need,
+  prefers: [Position],
+  take too_tall_for: Set<Position>,
+) -> Workshop {
+  claim result.need == need and result.too_tall_for == too_tall_for
+  claim result.ranking == prefers.filter(position => not too_tall_for.has(position))
+
+  ranking = prefers.filter(position => not too_tall_for.has(position))
+  Workshop { name, need, too_tall_for, ranking }
+}
+
+pub data Kiln { positions: List<Text>, workshops: List<Workshop> }
+  where 1 <= workshops.size <= max_workshops

@@ -1,0 +1,10 @@
+// Kilns for tests.
+import ./kiln { Kiln, Need, Position, Workshop }
+
+pub fn workshop(need: Need, prefers: [Position], too_tall_for: [Position] = []) -> Workshop {
+  Workshop.new("a workshop", need, prefers, Set.of(too_tall_for))
+}
+
+pub fn kiln_of(positions: Size, take workshops: List<Workshop>) -> Kiln {
+  Kiln { positions: List.filled_by(positions, position => "p{position}"), workshops }
+}
