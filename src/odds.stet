@@ -1,11 +1,13 @@
 // Weighs every choosing order under one way of taking turns.
 
 import ./draft { Turns, allot }
-import ./kiln { Kiln }
+import ./envy { Envy, Viewpoint }
+import ./kiln { Kiln, WorkshopId }
 import ./lots
 import ./tally { Tally }
 
-pub data Odds { turns: Turns, tally: Tally }
+pub data Odds { turns: Turns, tally: Tally, viewpoints: List<Viewpoint> }
+pub data Grievance { envious: WorkshopId, neighbor: WorkshopId, envy: Envy }
 
 pub fn weigh(kiln: Kiln, turns: Turns) -> Odds {
   claim result.tally.positions.size == kiln.positions.size
@@ -17,8 +19,29 @@ pub fn weigh(kiln: Kiln, turns: Turns) -> Odds {
     }
   }
 
-  var tally = Tally.new(kiln)
-  for order in lots.every_order(kiln.workshops.size) { tally.add(kiln, allot(kiln, order, turns)) }
+  // Each workshop judges by its own ranking and need.
+  claim result.viewpoints.size == kiln.workshops.size
+  claim every id, viewpoint in result.viewpoints { identical(viewpoint.viewer, kiln.workshops[id]) }
 
-  Odds { turns, tally }
+  var tally = Tally.new(kiln)
+  var viewpoints = kiln.workshops.map(workshop => Viewpoint.new(workshop, kiln.workshops.size))
+  for order in lots.every_order(kiln.workshops.size) {
+    allotment = allot(kiln, order, turns)
+    tally.add(kiln, allotment)
+    for edit viewpoint in viewpoints { viewpoint.add(allotment.holders) }
+  }
+
+  Odds { turns, tally, viewpoints }
+}
+
+pub fn Odds.grievances(self) -> List<Grievance> {
+  var found = List<Grievance>()
+  for envious, viewpoint in @viewpoints {
+    for neighbor in 0..@viewpoints.size {
+      envy = viewpoint.envy(envious, neighbor) else continue
+      found.push(Grievance { envious, neighbor, envy })
+    }
+  }
+
+  found
 }

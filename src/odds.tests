@@ -1,3 +1,4 @@
+import ./prospects { Lead }
 import ./samples { kiln_of, workshop }
 import ./tally { PositionTally, Risk }
 
@@ -22,4 +23,11 @@ test "the way of taking turns changes who goes short" {
   expect back_and_forth.positions[2].won_by == [4, 2, 0]
   expect back_and_forth.risks.map(risk => risk.short) == [5, 4, 3]
   expect back_and_forth.risks.map(risk => risk.nothing) == [0, 0, 3]
+}
+
+test "a workshop envies a neighbor who gets its second choice by asking for it first" {
+  // Workshops 0 and 1 split position 0, while workshop 2 usually walks off with position 1.
+  kiln = kiln_of(2, [workshop(1, [0, 1]), workshop(1, [0]), workshop(1, [1])])
+  envy = Envy { grounds: :possible, lead: Lead { top: 2, more: 5, less: 4 } }
+  expect weigh(kiln, each(Turns.all)).grievances() == [Grievance { envious: 0, neighbor: 2, envy }]
 }
