@@ -4,6 +4,7 @@ import ./draft { Turns, allot }
 import ./envy { Envy, Viewpoint }
 import ./kiln { Kiln, WorkshopId }
 import ./lots
+import ./prospects { Lead, first_lead }
 import ./tally { Tally }
 
 pub data Odds { turns: Turns, tally: Tally, viewpoints: List<Viewpoint> }
@@ -44,4 +45,18 @@ pub fn Odds.grievances(self) -> List<Grievance> {
   }
 
   found
+}
+
+// Which way of taking turns a workshop would pick, going by its own ranking.
+pub type Verdict = same | better(Turns) | mixed(first: Lead, second: Lead)
+
+pub fn compare(id: WorkshopId, first: Odds, second: Odds) -> Verdict {
+  under_first = first.viewpoints[id].prospects[id]
+  under_second = second.viewpoints[id].prospects[id]
+  match (first_lead(under_first, under_second), first_lead(under_second, under_first)) {
+    (none, none) => :same
+    (some(_), none) => :better(first.turns)
+    (none, some(_)) => :better(second.turns)
+    (some(ahead), some(behind)) => :mixed(ahead, behind)
+  }
 }
