@@ -1,0 +1,150 @@
+// Checks the odds against a slow, plain model, which shares no logic with the program.
+import random
+import ./draft { Turns }
+import ./kiln { Kiln, Need, Position }
+import ./odds
+import ./samples { kiln_of, workshop }
+
+data Wish { need: Need, prefers: List<Position>, too_tall_for: List<Position> }
+data Village { positions: Size, wishes: List<Wish> }
+type Shares = List<List<Position>>  // What each workshop ends up with.
+
+// Small and crowded, so that wishes collide.
+fn random_village(seed: Int) -> Village {
+  var rng = random.new(seed), wishes = List<Wish>()
+  positions = 1 + rng.below(8)
+  for _ in 0..1 + rng.below(4) {
+    var prefers = List.filled_by(positions, position => Position(position))
+    too_tall_for = prefers.filter(_ => rng.below(5) == 0)
+    rng.shuffle(edit prefers)
+    if rng.below(2) == 0 { prefers.truncate(rng.below(positions + 1)) }
+    wishes.push(Wish { need: 1 + rng.below(4), prefers, too_tall_for })
+  }
+
+  Village { positions, wishes }
+}
+
+fn Village.kiln(self) -> Kiln {
+  kiln_of(@positions, @wishes.map(wish => workshop(wish.need, wish.prefers, wish.too_tall_for)))
+}
+
+fn Wish.usable(self) -> List<Position> { @prefers.filter(at => not @too_tall_for.has(at)) }
+
+// Draws the remaining lots in every way, and returns each order's shares.
+fn Village.outcomes(self, turns: Turns, drawn: [Int] = []) -> List<Shares> {
+  if drawn.size == @wishes.size { return [@play(turns, drawn)] }
+
+  var all = List<Shares>()
+  for id in 0..@wishes.size {
+    if not drawn.has(id) { all.append(@outcomes(turns, drawn + [id])) }
+  }
+
+  all
+}
+
+fn Village.play(self, turns: Turns, order: [Int]) -> Shares {
+  var shares = List.filled(order.size, List<Position>())
+  for round in 0..@positions {
+    for place in 0..order.size {
+      is_backward = turns == :back_and_forth and round % 2 == 1
+      id = order[if is_backward { order.size - 1 - place } else { place }]
+      free = @wishes[id].usable().filter(at => shares.all(share => not share.has(at)))
+      if shares[id].size < @wishes[id].need and free.size > 0 { shares[id].push(free[0]) }
+    }
+  }
+
+  shares
+}
+
+// For each top of the wish's list, how many of those positions it would use from share `id`.
+fn Wish.tops(self, outcomes: [Shares], id: Int) -> List<Int> {
+  usable = @usable()
+  List.filled_by(usable.size, last => {
+    outcomes.sum(shares => min(@need, shares[id].count(at => usable[..last + 1].has(at))))
+  })
+}
+
+fn first_ahead(a: [Int], b: [Int]) -> Int? {
+  for at in 0..a.size {
+    if a[at] > b[at] { return at }
+  }
+
+  none
+}
+
+test "chances and risks agree with the model" (seed: Int, turns: Turns) {
+  village = random_village(seed)
+  outcomes = village.outcomes(turns)
+  tally = odds.weigh(village.kiln(), turns).tally
+  expect tally.orders == outcomes.size
+
+  for at in 0..village.positions {
+    expect tally.positions[at].empty == outcomes.count(shares => shares.all(s => not s.has(at)))
+    for id in 0..village.wishes.size {
+      expect tally.positions[at].won_by[id] == outcomes.count(shares => shares[id].has(at))
+    }
+  }
+
+  for id, wish in village.wishes {
+    expect tally.risks[id].short == outcomes.count(shares => shares[id].size < wish.need)
+    expect tally.risks[id].nothing == outcomes.count(shares => shares[id].is_empty())
+  }
+}
+
+test "envy agrees with the model" (seed: Int, turns: Turns) {
+  village = random_village(seed)
+  outcomes = village.outcomes(turns)
+  var expected = List<(Int, Int, Bool, Int, Int, Int)>()
+  for id, wish in village.wishes {
+    for neighbor in 0..village.wishes.size {
+      own = wish.tops(outcomes, id)
+      theirs = wish.tops(outcomes, neighbor)
+      at = first_ahead(theirs, own) else continue
+      expected.push((id, neighbor, first_ahead(own, theirs) is none, at + 1, theirs[at], own[at]))
+    }
+  }
+
+  found = odds.weigh(village.kiln(), turns).grievances().map(grievance => {
+    lead = grievance.envy.lead
+    is_clear = grievance.envy.grounds is :clear
+    (Int(grievance.envious), Int(grievance.neighbor), is_clear, Int(lead.top), lead.more, lead.less)
+  })
+
+  expect found == expected
+}
+
+test "the better way of taking turns agrees with the model" (seed: Int) {
+  village = random_village(seed)
+  straight = odds.weigh(village.kiln(), :straight)
+  back_and_forth = odds.weigh(village.kiln(), :back_and_forth)
+  for id, wish in village.wishes {
+    a = wish.tops(village.outcomes(:straight), id)
+    b = wish.tops(village.outcomes(:back_and_forth), id)
+    expect (first_ahead(a, b) is not none, first_ahead(b, a) is not none)
+      == match odds.compare(id, straight, back_and_forth) {
+        :same => (false, false)
+        :better(:straight) => (true, false)
+        :better(:back_and_forth) => (false, true)
+        :mixed(_, _) => (true, true)
+      }
+  }
+}
+
+// The rest are facts about fair lots, which don't rest on the model.
+
+test "workshops with the same wishes have the same chances, and no envy" (seed: Int, turns: Turns) {
+  var village = random_village(seed)
+  twin = village.wishes.size
+  village.wishes.push(village.wishes[0])
+  weighed = odds.weigh(village.kiln(), turns)
+  expect weighed.tally.positions.all(position => position.won_by[0] == position.won_by[twin])
+  expect not weighed.grievances().any(found => found.envious == 0 and found.neighbor == twin)
+}
+
+test "if everyone needs one position, the ways agree and no envy is clear" (seed: Int) {
+  var village = random_village(seed)
+  for edit wish in village.wishes { wish.need = 1 }
+  straight = odds.weigh(village.kiln(), :straight)
+  expect straight.tally.positions == odds.weigh(village.kiln(), :back_and_forth).tally.positions
+  expect straight.grievances().all(found => found.envy.grounds is :possible)
+}
