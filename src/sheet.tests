@@ -1,0 +1,79 @@
+const start = "positions: a, b\nworkshop: Lan\n"
+
+test "a sheet gives the positions, and each workshop's wishes" {
+  kiln = read("""
+    # The March firing
+    positions: Cửa lò, Giữa, Shelf #3
+
+    workshop: Nhà Lan
+      too tall for: Giữa
+      prefers: Shelf #3, Giữa, Cửa lò
+      needs: 2
+    Workshop: Bình, and sons
+      Needs : 1
+      prefers:
+    """)
+  expect kiln.positions == ["Cửa lò", "Giữa", "Shelf #3"]
+  expect kiln.workshops == [
+    Workshop.new("Nhà Lan", 2, [2, 0], Set.of([Position(1)])),
+    Workshop.new("Bình, and sons", 1, [], Set()),
+  ]
+}
+
+test "a name matches whatever its case, its spacing and the way its accents were typed" {
+  typed = "CU\u{31b}\u{309}A \u{a0}lo\u{300}"
+  kiln = read("positions: cua lo, Cửa lò\nworkshop: Lan\nneeds: 1\nprefers: {typed}")
+  expect kiln.workshops[0].ranking == [1]
+}
+
+test "a sheet can be saved with a byte-order mark and CR LF" {
+  expect read("\u{feff}positions: a\r\nworkshop: Lan\r\nneeds: 1\r\nprefers: a\r\n").positions
+    == ["a"]
+}
+
+fn mistake_in(text: Str) -> (Int, Problem)? {
+  _ = read(text) catch mistake { return (mistake.line, mistake.problem) }
+  none
+}
+
+test "a sheet's outline is checked" {
+  expect mistake_in("") == (1, :no_positions)
+  expect mistake_in("positions:") == (1, :no_positions)
+  expect mistake_in("\nworkshop: Lan") == (2, :no_positions)
+  expect mistake_in("positions: a") == (1, :no_workshop)
+  expect mistake_in("positions: a\nneeds: 1") == (2, :no_workshop)
+  expect mistake_in("positions: a\npositions: b") == (2, :repeated(:positions))
+  expect mistake_in("{start}positions: c") == (3, :repeated(:positions))
+  expect mistake_in("{start}needs 1") == (3, :unknown_heading)
+  expect mistake_in("{start}too tall: a") == (3, :unknown_heading)
+  expect mistake_in("{start}prefers: a") == (2, :missing(:needs))
+  expect mistake_in("{start}needs: 1") == (2, :missing(:prefers))
+  expect mistake_in("{start}too tall for: a\ntoo tall for: b") == (4, :repeated(:too_tall_for))
+}
+
+test "names are checked" {
+  expect mistake_in("positions: a, A") == (1, :named_twice("A"))
+  expect mistake_in("positions: a,, b") == (1, :blank_name)
+  expect mistake_in("positions: a\u{1b}[2J") == (1, :unprintable_name)
+  expect mistake_in("positions: a\nworkshop:") == (2, :blank_name)
+  expect mistake_in("{start}prefers: a, b, a") == (3, :named_twice("a"))
+  expect mistake_in("{start}prefers: c") == (3, :unknown_position("c"))
+  expect mistake_in("{start}too tall for: c") == (3, :unknown_position("c"))
+  expect mistake_in("{start}needs: 1\nprefers: a\nworkshop: LAN") == (5, :named_twice("LAN"))
+}
+
+test "a need is a whole number, from one up" {
+  need = each("", "0", "-1", "1.5", "two", "9223372036854775808")
+  expect mistake_in("{start}needs: {need}") == (3, :bad_need)
+}
+
+test "eight workshops can draw lots, but not nine" {
+  var text = "positions: a\n"
+  for number in 1..=8 { text.add("workshop: {number}\nneeds: 1\nprefers: a\n") }
+  expect read(text).workshops.size == 8
+  expect mistake_in("{text}workshop: 9") == (26, :too_many_workshops)
+}
+
+test "any lines give a kiln or a mistake, and never a panic" (lines: List<(Heading, Text)>) {
+  _ = mistake_in(start + lines.map(((heading, value)) => "{heading.words}:{value}").join("\n"))
+}
