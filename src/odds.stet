@@ -2,6 +2,7 @@
 
 import ./draft { Turns, allot }
 import ./envy { Envy, Viewpoint }
+import ./fraction { Fraction }
 import ./kiln { Kiln, WorkshopId }
 import ./lots
 import ./prospects { Lead, first_lead }
@@ -34,6 +35,8 @@ pub fn weigh(kiln: Kiln, turns: Turns) -> Odds {
 
   Odds { turns, tally, viewpoints }
 }
+
+pub fn Odds.per_order(self, count: Int) -> Fraction { Fraction { count, orders: @tally.orders } }
 
 pub fn Odds.grievances(self) -> List<Grievance> {
   var found = List<Grievance>()

@@ -1,0 +1,39 @@
+// These tests run the real main on a simulated machine.
+import server/scenarios { CommandResult, run_command }
+
+const alone = "positions: a\nworkshop: Lan\nneeds: 1\nprefers: a\n"
+
+fn with_tool(scene: fn()) {
+  files: [(Str, [u8])] = [("alone", alone), ("legacy", [0xe0])]
+  scenarios.run(main, autostart: false, files: files, scene)
+}
+
+test "a sheet is read from a file or from standard input" with scenarios {
+  with_tool(() => {
+    printed = CommandResult { stdout: report(sheet.read(alone)) }
+    expect printed.stdout.starts_with("1 workshop, 1 position, 1 choosing order.\n")
+    expect run_command("alone") == printed
+    expect run_command("-", input: alone) == printed
+  })
+}
+
+test "a mistake in the sheet exits with 1, and prints no odds" with scenarios {
+  with_tool(() => {
+    expect run_command("-", input: "{alone}too tall for: Nóc lò") == CommandResult {
+      exit_code: 1,
+      stderr: "kiln-lots: line 5: the kiln has no position called \"Nóc lò\"\n",
+    }
+
+    expect run_command("legacy")
+      == CommandResult { exit_code: 1, stderr: "kiln-lots: the sheet has to be saved as UTF-8\n" }
+  })
+}
+
+test "a wrong command line or a missing file exits with 2" with scenarios {
+  with_tool(() => {
+    expect run_command("absent")
+      == CommandResult { exit_code: 2, stderr: "kiln-lots: absent: no such file or folder\n" }
+    expect run_command("").exit_code == 2
+    expect run_command("--help").stdout.contains("too tall for:")
+  })
+}
