@@ -63,10 +63,9 @@ pub fn Viewpoint.add(edit self, holders: [WorkshopId?]) {
   }
 }
 
-pub table Grounds | label: Str {
-  clear           | "clear"     // The neighbor's chances are ahead somewhere, and behind nowhere.
-  possible        | "possible"  // Each is ahead somewhere.
-}
+pub type Grounds =
+  | clear     // The neighbor's chances are ahead somewhere, and behind nowhere.
+  | possible  // Each is ahead somewhere.
 
 pub data Envy { grounds: Grounds, lead: Lead }
 

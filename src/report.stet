@@ -1,8 +1,10 @@
 // Lays out the odds for people to read.
 
 import unicode
+import ./envy { Grounds }
 import ./kiln { Kiln, WorkshopId }
-import ./odds { Odds, weigh }
+import ./odds { Odds, Verdict, compare, weigh }
+import ./prospects { Lead }
 
 type Row = List<Text>
 
@@ -13,6 +15,8 @@ pub fn report(kiln: Kiln) -> Text {
     workshop_chances(kiln, ways),
     position_chances(kiln, ways[0]),
     position_chances(kiln, ways[1]),
+    grounds_for_envy(kiln, ways),
+    comparison(kiln, ways),
   ]
 
   sections.join("\n")
@@ -78,6 +82,89 @@ fn position_chances(kiln: Kiln, odds: Odds) -> Text {
 
     {lay_out(rows)}
     """
+}
+
+fn grounds_for_envy(kiln: Kiln, ways: [Odds]) -> Text {
+  """
+    GROUNDS FOR ENVY
+    A workshop has grounds if a neighbor averages more of its top choices than it
+    does itself, counting no more than it needs. The grounds are clear if it is
+    nowhere ahead of that neighbor. Otherwise they are possible, and depend on how
+    much it values those choices.
+
+    {ways.map(odds => grievance_table(kiln, odds)).join("\n")}
+    """
+}
+
+fn grievance_table(kiln: Kiln, odds: Odds) -> Text {
+  grievances = odds.grievances()
+  if grievances.is_empty() { return "With {odds.turns.label} turns: none.\n" }
+
+  var rows: List<Row> = [["  Workshop", "Envies", "Grounds", "Of its", "It gets", "Neighbor gets"]]
+  for grievance in grievances {
+    lead = grievance.envy.lead
+    rows.push([
+      "  {kiln.workshops[grievance.envious].name}",
+      kiln.workshops[grievance.neighbor].name,
+      grievance.envy.grounds.name,
+      top_choices(lead),
+      odds.per_order(lead.less).average(),
+      odds.per_order(lead.more).average(),
+    ])
+  }
+
+  "With {odds.turns.label} turns:\n{unicode.format_table(rows, [])}"
+}
+
+fn top_choices(lead: Lead) -> Text {
+  if lead.top == 1 { "top choice" } else { "top {lead.top}" }
+}
+
+fn comparison(kiln: Kiln, ways: [Odds]) -> Text {
+  rows = [
+    ways_heading("", ways),
+    average_row("Workshops left short, on average", ways, odds => {
+      odds.tally.risks.sum(risk => risk.short)
+    }),
+    average_row("Positions left empty, on average", ways, odds => {
+      odds.tally.positions.sum(position => position.empty)
+    }),
+    envy_row(:clear, ways),
+    envy_row(:possible, ways),
+  ]
+
+  var verdicts = List<Row>()
+  for id, workshop in kiln.workshops {
+    verdicts.push(["  {workshop.name}", describe_verdict(compare(id, ways[0], ways[1]), ways)])
+  }
+
+  """
+    THE TWO WAYS COMPARED
+
+    {lay_out(rows)}
+    The better way for each workshop, by its own ranking:
+    {unicode.format_table(verdicts, [])}
+    """
+}
+
+fn describe_verdict(verdict: Verdict, ways: [Odds]) -> Text {
+  match verdict {
+    :same => "no difference"
+    :better(turns) => turns.label
+    :mixed(first, second) => {
+      "it depends: {ways[0].turns.label} for its {top_choices(first)}, "
+        + "{ways[1].turns.label} for its {top_choices(second)}"
+    }
+  }
+}
+
+fn average_row(take label: Text, ways: [Odds], count: fn(Odds) -> Int) -> Row {
+  [label] + ways.map(odds => odds.per_order(count(odds)).average())
+}
+
+fn envy_row(grounds: Grounds, ways: [Odds]) -> Row {
+  counts = ways.map(odds => odds.grievances().count(found => found.envy.grounds == grounds))
+  ["Cases of {grounds.name} envy"] + counts.map(count => "{count}")
 }
 
 fn ways_heading(take title: Text, ways: [Odds]) -> Row {

@@ -68,3 +68,70 @@ test "a position's chances add up to all of the orders" {
     Cuối        0     0     0        6        6
     """)
 }
+
+test "the two ways are compared for the village, and for each workshop" {
+  expect report(sheet.read(three)).ends_with("""
+    THE TWO WAYS COMPARED
+
+                                      straight  back-and-forth
+    Workshops left short, on average         2               2
+    Positions left empty, on average         1               1
+    Cases of clear envy                      0               0
+    Cases of possible envy                   0               0
+
+    The better way for each workshop, by its own ranking:
+      Lan   straight
+      Bình  back-and-forth
+      Tuấn  no difference
+
+    """)
+}
+
+test "a workshop that gains and loses by each way is told where" {
+  text = report(sheet.read("""
+    positions: a, b, c, d
+    workshop: Lan
+    needs: 2
+    prefers: b, d, a, c
+    workshop: Bình
+    needs: 2
+    prefers: b, a, c
+    workshop: Tuấn
+    needs: 2
+    prefers: d
+    """))
+  expect text.contains("Lan   it depends: straight for its top 4, back-and-forth for its top 3\n")
+}
+
+test "grounds for envy are listed with their figures, or there are none" {
+  expect report(sheet.read(three))
+    .contains("With straight turns: none.\n\nWith back-and-forth turns: none.\n")
+
+  text = report(sheet.read("""
+    positions: a, b, c
+    workshop: Tuấn
+    needs: 3
+    prefers: a
+    workshop: Lan
+    needs: 3
+    prefers: b, c, a
+    workshop: Bình
+    needs: 2
+    prefers: b, a, c
+    """))
+  expect text.contains("""
+    With straight turns:
+      Workshop  Envies  Grounds   Of its  It gets     Neighbor gets
+      Bình      Tuấn    possible  top 2   2/3 (0.67)  5/6 (0.83)
+      Bình      Lan     possible  top 3   1           7/6 (1.17)
+
+    With back-and-forth turns:
+      Workshop  Envies  Grounds   Of its  It gets     Neighbor gets
+      Lan       Bình    clear     top 3   1           7/6 (1.17)
+      Bình      Tuấn    possible  top 2   2/3 (0.67)  5/6 (0.83)
+    """)
+  expect text.contains("""
+    Cases of clear envy                      0               1
+    Cases of possible envy                   2               1
+    """)
+}
