@@ -20,3 +20,17 @@
 5. A position's chances, including staying empty, total exactly one.
 6. Envy is judged only by the envious workshop's own ranking.
 7. Rounding never shows a possible thing as impossible, or an uncertain thing as certain.
+
+## Other rules
+- A workshop that has enough, or has nothing left to take, passes. The others keep their places.
+- A need is at least 1, so a workshop that sits a firing out is left off the sheet. A need may be
+  more than the kiln holds, and `prefers` may be empty.
+- A workshop's lines can come in any order, but each only once. No list may name a position twice,
+  so a ranking has no ties. A position's name can't have a comma in it.
+- The first mistake that's found in a sheet is reported with its line, and no odds are printed.
+- Ranks in the report, such as "top 2", leave out the positions that the pots are too tall for.
+- An envy row shows the shortest top of the ranking in which the neighbor is ahead.
+- One way of taking turns is better for a workshop if it brings more of some top part of its
+  ranking on average, and less of none.
+- Rounded figures take a half upward. A chance that would round to 0.0% or 100.0%, and isn't
+  exactly that, is shown as <0.1% or >99.9%.
