@@ -89,11 +89,7 @@ pub fn allot(kiln: Kiln, order: [WorkshopId], turns: Turns) -> Allotment {
     invariant is_permutation(choosers, order)
     invariant is_under_way(kiln, allotment, passed)
 
-    for id in choosers {
-      invariant is_under_way(kiln, allotment, passed)
-
-      allotment.take_turn(id, kiln.workshops[id], edit passed[id])
-    }
+    for id in choosers { allotment.take_turn(id, kiln.workshops[id], edit passed[id]) }
 
     match turns {
       :straight => {}

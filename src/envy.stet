@@ -45,7 +45,6 @@ pub fn Viewpoint.add(edit self, holders: [WorkshopId?]) {
 
   var seen = List.filled(@prospects.size, 0)
   for rank, position in @viewer.ranking {
-    invariant seen.size == @prospects.size == old @prospects.size
     invariant every other, count in seen {
       count == @viewer.ranking[..rank].count(better => is_held_by(holders, better, other))
     }
