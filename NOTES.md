@@ -33,4 +33,5 @@
 - One way of taking turns is better for a workshop if it brings more of some top part of its
   ranking on average, and less of none.
 - Rounded figures take a half upward. A chance that would round to 0.0% or 100.0%, and isn't
-  exactly that, is shown as <0.1% or >99.9%.
+  exactly that, is shown as <0.1% or >99.9%. An average that would round to a whole number, and
+  isn't exactly that, is shown with a bound too, such as <0.01, >0.99 or <1.01.

@@ -8,24 +8,56 @@ pub fn Fraction.exact(self) -> Text {
   if common == @orders { "{@count / common}" } else { "{@count / common}/{@orders / common}" }
 }
 
-// Only an impossible thing is 0.0%, and only a certain one is 100.0%.
 pub fn Fraction.percent(self) -> Text {
   require @count <= @orders
 
+  // Only an impossible thing is 0.0%, and only a certain one is 100.0%.
+  claim (result == "0.0%") == (@count == 0)
+  claim (result == "100.0%") == (@count == @orders)
+
   tenths = @rounded(1000)
-  if tenths == 0 and @count > 0 { return "<0.1%" }
-  if tenths == 1000 and @count < @orders { return ">99.9%" }
-  "{tenths / 10}.{tenths % 10}%"
+  "{tenths.side.mark}{tenths.parts / 10}.{tenths.parts % 10}%"
 }
 
 // The exact fraction, followed by two decimal places unless it's whole.
 pub fn Fraction.average(self) -> Text {
+  // The figure in brackets never looks like a whole number.
+  claim not result.ends_with(".00)")
+
   if @count % @orders == 0 { return @exact() }
 
   hundredths = @rounded(100)
-  if hundredths == 0 { return "{@exact()} (<0.01)" }
-  "{@exact()} ({hundredths / 100}.{(hundredths % 100).zero_pad(2)})"
+  digits = "{hundredths.parts / 100}.{(hundredths.parts % 100).zero_pad(2)}"
+  "{@exact()} ({hundredths.side.mark}{digits})"
 }
 
-// The nearest whole number of parts, where `parts` of them make one. A half rounds up.
-fn Fraction.rounded(self, parts: Int) -> Int { (2 * @count * parts + @orders) / (2 * @orders) }
+// Where a fraction lies, compared with the figure that's shown for it.
+table Side | mark: Str {
+  near     | ""
+  below    | "<"
+  above    | ">"
+}
+
+data Figure { side: Side, parts: Int }
+
+// The nearest whole number of parts, where `scale` of them make one. A half rounds up. A whole
+// figure reads as "never" or "always", so a fraction that's only close to one gets a bound instead.
+fn Fraction.rounded(self, scale: Int) -> Figure {
+  require scale == 100 or scale == 1000
+
+  // The figure is whole only if the fraction is.
+  claim (result.parts % scale == 0) == (@count % @orders == 0)
+
+  // What the figure says is true, and it's less than one part out.
+  spec excess = @count * scale - result.parts * @orders
+  claim match result.side {
+    :near => -@orders <= 2 * excess < @orders
+    :below => -@orders < excess < 0
+    :above => 0 < excess < @orders
+  }
+
+  parts = (2 * @count * scale + @orders) / (2 * @orders)
+  if parts % scale != 0 or @count % @orders == 0 { return Figure { side: :near, parts } }
+  if @count * scale < parts * @orders { return Figure { side: :above, parts: parts - 1 } }
+  Figure { side: :below, parts: parts + 1 }
+}

@@ -135,3 +135,14 @@ test "grounds for envy are listed with their figures, or there are none" {
     Cases of possible envy                   2               1
     """)
 }
+
+test "a chance that's one order short of certain isn't shown as 1.00" {
+  var text = "positions: a, b, c, d, e\n"
+  for id, prefers in ["d, c", "e, a, d, b", "c", "b, e", "b", "e, a"] {
+    text.add("workshop: w{id + 1}\nneeds: 1\nprefers: {prefers}\n")
+  }
+
+  printed = report(sheet.read(text))
+  expect not printed.contains("(1.00)")
+  expect printed.contains("719/720 (>0.99)")
+}
