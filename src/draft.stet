@@ -1,6 +1,7 @@
 // Who gets which position, once the lots have fixed the choosing order.
 
 import ./kiln { Kiln, Position, Workshop, WorkshopId }
+import ./rules
 
 pub table Turns  | label: Str {
   straight       | "straight"        // 1 2 3, 1 2 3, 1 2 3
@@ -67,6 +68,10 @@ fn Allotment.take_turn(edit self, id: WorkshopId, workshop: Workshop, edit passe
 pub fn allot(kiln: Kiln, order: [WorkshopId], turns: Turns) -> Allotment {
   claim result.holders.size == kiln.positions.size and result.given.size == kiln.workshops.size
 
+  // The turns go in the order that the rules give, and the choosing comes to an end.
+  claim result.holders == rules.outcome(kiln, order, turns)
+  claim terminates
+
   // A position only goes to a workshop that asked for it, and whose pots fit.
   claim every position, holder in result.holders {
     if holder is some(id) {
@@ -85,18 +90,36 @@ pub fn allot(kiln: Kiln, order: [WorkshopId], turns: Turns) -> Allotment {
 
   var allotment = Allotment.new(kiln), choosers = copy order
   var passed = List.filled(kiln.workshops.size, Size(0))
+  spec var rounds = 0
   while choosers.any(id => is_choosing(kiln.workshops[id], allotment.given[id], passed[id])) {
     invariant is_permutation(choosers, order)
     invariant is_under_way(kiln, allotment, passed)
+    invariant rounds >= 0 and allotment.holders == rules.after_rounds(kiln, order, turns, rounds)
+    invariant choosers == rules.choosers_in(order, turns, rounds + 1)
+    decreases kiln.workshops.sum(workshop => workshop.ranking.size) - passed.sum()
 
-    for id in choosers { allotment.take_turn(id, kiln.workshops[id], edit passed[id]) }
+    spec before = allotment.holders
+    spec progress = passed.sum()
+    for place, id in choosers {
+      invariant is_under_way(kiln, allotment, passed)
+      invariant allotment.holders == rules.after_turns(kiln, before, choosers[..place])
+      invariant passed.sum() >= progress
+      invariant passed.sum() > progress or any waiting in choosers[place..] {
+        waiting < passed.size
+          and is_choosing(kiln.workshops[waiting], allotment.given[waiting], passed[waiting])
+      }
 
+      allotment.take_turn(id, kiln.workshops[id], edit passed[id])
+    }
+
+    spec rounds += 1
     match turns {
       :straight => {}
       :back_and_forth => choosers.reverse()
     }
   }
 
+  proof rules.settled_is_final(kiln, order, turns, rounds)
   allotment
 }
 
