@@ -1,18 +1,26 @@
 // Weighs every choosing order under one way of taking turns.
 
 import ./draft { Turns, allot }
-import ./envy { Envy, Viewpoint }
+import ./envy { Envy, Viewpoint, is_held_by, would_use }
 import ./fraction { Fraction }
 import ./kiln { Kiln, WorkshopId }
 import ./lots
 import ./prospects { Lead, first_lead }
+import ./rules { is_free, outcome, share_size }
 import ./tally { Tally }
 
 pub data Odds { turns: Turns, tally: Tally, viewpoints: List<Viewpoint> }
 pub data Grievance { envious: WorkshopId, neighbor: WorkshopId, envy: Envy }
 
 pub fn weigh(kiln: Kiln, turns: Turns) -> Odds {
-  claim result.tally.positions.size == kiln.positions.size
+  claim result.turns == turns and result.tally.positions.size == kiln.positions.size
+
+  // Every count, those for envy included, is of each choosing order exactly once.
+  claim any orders: List<List<WorkshopId>> {
+    lots.has_each_order_once(orders, kiln.workshops.size)
+      and is_tally_of(result.tally, kiln, turns, orders)
+      and are_viewpoints_of(result.viewpoints, kiln, turns, orders)
+  }
 
   // Pots have no chance at all of a position that they don't fit.
   claim every at, position in result.tally.positions {
@@ -27,13 +35,60 @@ pub fn weigh(kiln: Kiln, turns: Turns) -> Odds {
 
   var tally = Tally.new(kiln)
   var viewpoints = kiln.workshops.map(workshop => Viewpoint.new(workshop, kiln.workshops.size))
-  for order in lots.every_order(kiln.workshops.size) {
+  orders = lots.every_order(kiln.workshops.size)
+  for done, order in orders {
+    invariant is_tally_of(tally, kiln, turns, orders[..done])
+    invariant are_viewpoints_of(viewpoints, kiln, turns, orders[..done])
+
     allotment = allot(kiln, order, turns)
     tally.add(kiln, allotment)
     for edit viewpoint in viewpoints { viewpoint.add(allotment.holders) }
   }
 
   Odds { turns, tally, viewpoints }
+}
+
+// Each count is the number of these orders in which the rules of choosing make that thing happen.
+pub spec fn is_tally_of(
+  tally: Tally,
+  kiln: Kiln,
+  turns: Turns,
+  orders: [List<WorkshopId>],
+) -> Bool {
+  tally.orders == orders.size
+    and tally.positions.size == kiln.positions.size
+    and tally.risks.size == kiln.workshops.size
+    and every at, position in tally.positions {
+      position.empty == orders.count(order => is_free(outcome(kiln, order, turns), at))
+        and position.won_by.size == kiln.workshops.size
+        and every id, won in position.won_by {
+          won == orders.count(order => is_held_by(outcome(kiln, order, turns), at, id))
+        }
+    }
+    and every id, workshop in kiln.workshops {
+      tally.risks[id].short
+          == orders.count(order => share_size(outcome(kiln, order, turns), id) < workshop.need)
+        and tally.risks[id].nothing
+          == orders.count(order => share_size(outcome(kiln, order, turns), id) == 0)
+    }
+}
+
+// Each workshop counts everybody's share in these orders, by its own ranking and need.
+pub spec fn are_viewpoints_of(
+  viewpoints: [Viewpoint],
+  kiln: Kiln,
+  turns: Turns,
+  orders: [List<WorkshopId>],
+) -> Bool {
+  viewpoints.size == kiln.workshops.size and every viewer, workshop in kiln.workshops {
+    identical(viewpoints[viewer].viewer, workshop)
+      and viewpoints[viewer].prospects.size == kiln.workshops.size
+      and every id, prospect in viewpoints[viewer].prospects {
+        every rank, used in prospect {
+          used == orders.count(order => would_use(workshop, outcome(kiln, order, turns), id, rank))
+        }
+      }
+  }
 }
 
 pub fn Odds.per_order(self, count: Int) -> Fraction { Fraction { count, orders: @tally.orders } }

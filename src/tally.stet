@@ -43,11 +43,22 @@ pub fn Tally.new(kiln: Kiln) -> Tally {
 pub fn Tally.add(edit self, kiln: Kiln, allotment: Allotment) {
   claim @orders == old @orders + 1 and @positions.size == old @positions.size
 
-  // A position is counted for its holder, and for nobody else.
+  // A position is counted for its holder and nobody else, or as empty if it has none.
+  claim every at, position in @positions {
+    position.empty == (old @positions)[at].empty + Int(allotment.holders[at] is none)
+  }
+
   claim every at, position in @positions {
     position.won_by.size == (old @positions)[at].won_by.size and every id, won in position.won_by {
       won == (old @positions)[at].won_by[id] + Int(allotment.holders[at] == id)
     }
+  }
+
+  // A workshop is counted as short if it holds fewer than it needs, and again if it holds none.
+  claim @risks.size == old @risks.size
+  claim every id, risk in @risks {
+    risk.short == (old @risks)[id].short + Int(allotment.given[id] < kiln.workshops[id].need)
+      and risk.nothing == (old @risks)[id].nothing + Int(allotment.given[id] == 0)
   }
 
   for at, edit position in @positions { position.add(allotment.holders[at]) }
