@@ -3,7 +3,7 @@
 // This module never sees a Kiln, so a neighbor's ranking can't come into the judgment.
 
 import ./kiln { Workshop, WorkshopId }
-import ./prospects { Lead, first_lead, is_never_ahead }
+import ./prospects { Lead, first_lead, is_first_lead, is_never_ahead }
 
 // What one workshop sees in everybody's share, its own included. `prospects[id][rank]` is the
 // number of orders in which that share has a position of that rank that the viewer would use.
@@ -68,11 +68,14 @@ pub type Grounds =
 
 pub data Envy { grounds: Grounds, lead: Lead }
 
+// It shows where the neighbor is first ahead, and is clear exactly if the viewer is ahead nowhere.
+pub spec fn Envy.describes(self, own: [Int], theirs: [Int]) -> Bool {
+  is_first_lead(@lead, theirs, own) and (@grounds is :clear) == is_never_ahead(own, theirs)
+}
+
 pub fn Viewpoint.envy(self, own_id: WorkshopId, neighbor: WorkshopId) -> Envy? {
   claim (result is none) == is_never_ahead(@prospects[neighbor], @prospects[own_id])
-  claim if result is some(envy) {
-    (envy.grounds is :clear) == is_never_ahead(@prospects[own_id], @prospects[neighbor])
-  }
+  claim if result is some(envy) { envy.describes(@prospects[own_id], @prospects[neighbor]) }
 
   own = @prospects[own_id]
   theirs = @prospects[neighbor]

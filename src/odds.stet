@@ -5,7 +5,7 @@ import ./envy { Envy, Viewpoint, is_held_by, would_use }
 import ./fraction { Fraction }
 import ./kiln { Kiln, WorkshopId }
 import ./lots
-import ./prospects { Lead, first_lead }
+import ./prospects { Lead, first_lead, is_first_lead, is_never_ahead }
 import ./rules { is_free, outcome, share_size }
 import ./tally { Tally }
 
@@ -94,9 +94,32 @@ pub spec fn are_viewpoints_of(
 pub fn Odds.per_order(self, count: Int) -> Fraction { Fraction { count, orders: @tally.orders } }
 
 pub fn Odds.grievances(self) -> List<Grievance> {
+  // A pair is listed once if the envious workshop sees the neighbor ahead, and otherwise not at
+  // all.
+  claim every envious: Int, neighbor: Int {
+    times_listed(result, envious, neighbor) == Int(@sees_ahead(envious, neighbor))
+  }
+
+  // The grounds and the figures come from the envious workshop's viewpoint, and from no other.
+  claim every grievance in result { @bears_out(grievance) }
+
+  // Nobody is said to envy themselves.
+  claim every grievance in result { grievance.envious != grievance.neighbor }
+
   var found = List<Grievance>()
   for envious, viewpoint in @viewpoints {
+    invariant every grievance in found { @bears_out(grievance) }
+    invariant every a: Int, b: Int {
+      times_listed(found, a, b) == Int(a < envious and @sees_ahead(a, b))
+    }
+
     for neighbor in 0..@viewpoints.size {
+      invariant every grievance in found { @bears_out(grievance) }
+      invariant every a: Int, b: Int {
+        times_listed(found, a, b)
+          == Int((a < envious or (a == envious and b < neighbor)) and @sees_ahead(a, b))
+      }
+
       envy = viewpoint.envy(envious, neighbor) else continue
       found.push(Grievance { envious, neighbor, envy })
     }
@@ -105,10 +128,44 @@ pub fn Odds.grievances(self) -> List<Grievance> {
   found
 }
 
+pub spec fn times_listed(grievances: [Grievance], envious: Int, neighbor: Int) -> Int {
+  grievances.count(grievance => grievance.envious == envious and grievance.neighbor == neighbor)
+}
+
+// Workshop `id`'s share, as `viewer` sees it.
+pub spec fn Odds.prospect(self, viewer: Int, id: Int) -> [Int] {
+  @viewpoints.get(viewer)?.prospects.get(id) else []
+}
+
+pub spec fn Odds.sees_ahead(self, viewer: Int, neighbor: Int) -> Bool {
+  0 <= viewer < @viewpoints.size
+    and 0 <= neighbor < @viewpoints.size
+    and not is_never_ahead(@prospect(viewer, neighbor), @prospect(viewer, viewer))
+}
+
+pub spec fn Odds.bears_out(self, grievance: Grievance) -> Bool {
+  envious = grievance.envious
+  grievance.envy.describes(@prospect(envious, envious), @prospect(envious, grievance.neighbor))
+}
+
 // Which way of taking turns a workshop would pick, going by its own ranking.
 pub type Verdict = same | better(Turns) | mixed(first: Lead, second: Lead)
 
 pub fn compare(id: WorkshopId, first: Odds, second: Odds) -> Verdict {
+  // A way is better if it's ahead somewhere and behind nowhere, in the workshop's own share.
+  spec a = first.prospect(id, id)
+  spec b = second.prospect(id, id)
+  claim match (is_never_ahead(a, b), is_never_ahead(b, a)) {
+    (true, true) => result is :same
+    (false, true) => result == :better(first.turns)
+    (true, false) => result == :better(second.turns)
+    (false, false) =>
+      result is :mixed(ahead, behind) and is_first_lead(ahead, a, b) and is_first_lead(behind, b, a)
+  }
+
+  // A workshop is never told that it makes no difference when any of its chances would change.
+  claim if result is :same { a == b }
+
   under_first = first.viewpoints[id].prospects[id]
   under_second = second.viewpoints[id].prospects[id]
   match (first_lead(under_first, under_second), first_lead(under_second, under_first)) {

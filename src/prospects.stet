@@ -11,12 +11,7 @@ pub data Lead { top: Size, more: Int, less: Int }
 pub fn first_lead(prospect: [Int], other: [Int]) -> Lead? {
   require prospect.size == other.size
   claim (result is none) == is_never_ahead(prospect, other)
-  claim if result is some(lead) {
-    1 <= lead.top <= prospect.size
-      and lead.more == prospect[..lead.top].sum()
-      and lead.less == other[..lead.top].sum()
-      and lead.more > lead.less
-  }
+  claim if result is some(lead) { is_first_lead(lead, prospect, other) }
 
   var more = 0, less = 0
   for rank in 0..prospect.size {
@@ -26,6 +21,15 @@ pub fn first_lead(prospect: [Int], other: [Int]) -> Lead? {
   }
 
   none
+}
+
+pub spec fn is_first_lead(lead: Lead, prospect: [Int], other: [Int]) -> Bool {
+  1 <= lead.top <= prospect.size
+    and prospect.size == other.size
+    and lead.more == prospect[..lead.top].sum()
+    and lead.less == other[..lead.top].sum()
+    and lead.more > lead.less
+    and every top in 0..lead.top { prospect[..top].sum() <= other[..top].sum() }
 }
 
 pub spec fn is_never_ahead(prospect: [Int], other: [Int]) -> Bool {
