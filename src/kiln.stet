@@ -22,7 +22,7 @@ pub fn Workshop.new(
   prefers: [Position],
   take too_tall_for: Set<Position>,
 ) -> Workshop {
-  claim result.need == need and result.too_tall_for == too_tall_for
+  claim result.name == name and result.need == need and result.too_tall_for == too_tall_for
   claim result.ranking == prefers.filter(position => not too_tall_for.has(position))
 
   ranking = prefers.filter(position => not too_tall_for.has(position))

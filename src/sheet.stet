@@ -49,19 +49,34 @@ type Entry { line: Int, heading: Heading, value: Str }
 
 fn Entry.mistake(self, take problem: Problem) -> Mistake { Mistake { line: @line, problem } }
 
-pub fn read(text: Str) -> Kiln {
-  entries = entries_of(text)
+pub fn read(text: Str) -> Kiln { kiln_from(entries_of(text)) }
+
+fn kiln_from(entries: [Entry]) -> Kiln {
+  // The kiln has the first line's positions, and a workshop for each "workshop:" line.
+  claim if succeeds {
+    entries.size > 0
+      and names_in(entries[0]) == result.positions
+      and result.workshops.size == titles_in(entries)
+  }
+
+  // Every other line is obeyed by the workshop that it stands under.
+  claim if succeeds {
+    Positions.read(entries[0]) returns positions
+      and are_obeyed(entries, result.workshops, positions)
+  }
+
   first = entries.first() else fail Mistake { line: 1, problem: :no_positions }
   if first.heading is not :positions { fail first.mistake(:no_positions) }
 
-  positions = names_in(first)
-  if positions.is_empty() { fail first.mistake(:no_positions) }
-
-  var by_key = Map<Text, Position>()
-  for position, name in positions { by_key[unicode.name_key(name)] = position }
-
+  positions = Positions.read(first)
   var workshops = List<Workshop>(), keys = Set<Text>(), rest = entries[1..]
   while rest.first() is some(title) {
+    spec done = entries.size - rest.size
+
+    invariant 1 <= done and rest == entries[done..]
+    invariant workshops.size == titles_in(entries[..done])
+    invariant are_obeyed(entries[..done], workshops, positions)
+
     if title.heading is :positions { fail title.mistake(:repeated(:positions)) }
     if title.heading is not :workshop { fail title.mistake(:no_workshop) }
     if workshops.size == max_workshops { fail title.mistake(:too_many_workshops) }
@@ -70,13 +85,35 @@ pub fn read(text: Str) -> Kiln {
     if not keys.add(unicode.name_key(name)) { fail title.mistake(:named_twice(name)) }
 
     end = 1 + (rest[1..].find_where(entry => entry.heading is :workshop) else rest.size - 1)
-    workshops.push(read_workshop(title, name, rest[1..end], by_key))
+    workshops.push(read_workshop(title, name, rest[1..end], positions))
     rest = rest[end..]
   }
 
   if workshops.is_empty() { fail first.mistake(:no_workshop) }
 
-  Kiln { positions, workshops }
+  Kiln { positions: positions.names, workshops }
+}
+
+spec fn titles_in(entries: [Entry]) -> Int { entries.count(entry => entry.heading is :workshop) }
+
+// A line belongs to the workshop of the latest "workshop:" line, which may be that line itself.
+spec fn are_obeyed(entries: [Entry], workshops: [Workshop], positions: Positions) -> Bool {
+  every at in 1..entries.size {
+    workshops.get(titles_in(entries[..at + 1]) - 1) is some(workshop)
+      and obeys(workshop, entries[at], positions)
+  }
+}
+
+spec fn obeys(workshop: Workshop, entry: Entry, positions: Positions) -> Bool {
+  match entry.heading {
+    :positions => false
+    :workshop => name_in(entry, entry.value) returns name and workshop.name == name
+    :needs => entry.value.to_int() == workshop.need
+    :prefers => positions.listed_in(entry) returns listed
+      and workshop.ranking == listed.filter(position => not workshop.too_tall_for.has(position))
+    :too_tall_for => positions.listed_in(entry) returns listed
+      and every position: Position { workshop.too_tall_for.has(position) == listed.has(position) }
+  }
 }
 
 fn entries_of(text: Str) -> List<Entry> {
@@ -99,18 +136,68 @@ fn read_workshop(
   title: Entry,
   take name: Text,
   details: [Entry],
-  by_key: Map<Text, Position>,
+  positions: Positions,
 ) -> Workshop {
+  // The workshop has the need, the ranking and the height limits that its lines give, in full.
+  claim if succeeds {
+    result.name == name and every entry in details {
+      entry.heading is not :workshop and obeys(result, entry, positions)
+    }
+  }
+
+  // The workshop ranks no position whose name is on its "too tall for:" line.
+  claim every entry in details {
+    if succeeds and entry.heading is :too_tall_for and names_in(entry) returns names {
+      every name_given in names {
+        every position in result.ranking {
+          position < positions.names.size
+            and unicode.name_key(positions.names[position]) != unicode.name_key(name_given)
+        }
+      }
+    }
+  }
+
+  // Pots fit everywhere unless the sheet says otherwise.
+  claim if succeeds {
+    result.too_tall_for.is_empty() or details.any(entry => entry.heading is :too_tall_for)
+  }
+
   var need: Need? = none, prefers: List<Position>? = none, too_tall_for = Set<Position>()
   for at, entry in details {
+    invariant too_tall_for.is_empty() or details[..at].any(seen => seen.heading is :too_tall_for)
+    invariant if prefers is some(listed) {
+      every position in listed { position < positions.names.size }
+    }
+
+    invariant every seen in details[..at] {
+      if seen.heading is :too_tall_for and names_in(seen) returns names {
+        every name_given in names {
+          every position in 0..positions.names.size {
+            too_tall_for.has(position)
+              or unicode.name_key(positions.names[position]) != unicode.name_key(name_given)
+          }
+        }
+      }
+    }
+
+    invariant every seen in details[..at] {
+      match seen.heading {
+        :positions | :workshop => false
+        :needs => need is some(number) and seen.value.to_int() == number
+        :prefers => positions.listed_in(seen) returns listed and prefers == listed
+        :too_tall_for => positions.listed_in(seen) returns listed
+          and every position: Position { too_tall_for.has(position) == listed.has(position) }
+      }
+    }
+
     if details[..at].any(earlier => earlier.heading == entry.heading) {
       fail entry.mistake(:repeated(entry.heading))
     }
 
     match entry.heading {
       :needs => need = need_in(entry)
-      :prefers => prefers = positions_in(entry, by_key)
-      :too_tall_for => too_tall_for = Set.of(positions_in(entry, by_key))
+      :prefers => prefers = positions.listed_in(entry)
+      :too_tall_for => too_tall_for = Set.of(positions.listed_in(entry))
       :positions | :workshop => fail entry.mistake(:repeated(entry.heading))
     }
   }
@@ -128,24 +215,73 @@ fn need_in(entry: Entry) -> Need {
   Need.of(number) else fail entry.mistake(:bad_need)
 }
 
-fn positions_in(entry: Entry, by_key: Map<Text, Position>) -> List<Position> {
+// The kiln's positions, and a way to find one by its name.
+type Positions { names: List<Text>, by_key: Map<Text, Position> }
+  claim are_different(@names)
+  claim every key, position in @by_key {
+    position < @names.size and unicode.name_key(@names[position]) == key
+  }
+
+fn Positions.read(entry: Entry) -> Positions {
+  claim if succeeds { result.names == names_in(entry) }
+
+  names = names_in(entry)
+  if names.is_empty() { fail entry.mistake(:no_positions) }
+
+  var by_key = Map<Text, Position>()
+  for position, name in names { by_key[unicode.name_key(name)] = position }
+  Positions { names, by_key }
+}
+
+fn Positions.listed_in(self, entry: Entry) -> List<Position> {
+  // Each name in the list stands for the position that has that name, and none is left out.
+  claim if succeeds {
+    names_in(entry) returns names and result.size == names.size and every at, position in result {
+      position < @names.size and unicode.name_key(@names[position]) == unicode.name_key(names[at])
+    }
+  }
+
   names_in(entry).map(name => {
-    by_key.get(unicode.name_key(name)) else fail entry.mistake(:unknown_position(name))
+    @by_key.get(unicode.name_key(name)) else fail entry.mistake(:unknown_position(name))
   })
 }
 
 // Reads names that are separated by commas. There may be none, but no two may be the same.
 fn names_in(entry: Entry) -> List<Text> {
+  claim if succeeds and entry.value.is_empty() { result.is_empty() }
+  claim if succeeds and not entry.value.is_empty() {
+    result.size == entry.value.parts(',').size and every at, typed in entry.value.parts(',') {
+      name_in(entry, typed) returns name and result[at] == name
+    }
+  }
+
+  claim if succeeds { are_different(result) }
+
   var names = List<Text>(), keys = Set<Text>()
   if entry.value.is_empty() { return names }
 
   for typed in entry.value.split(',') {
+    invariant _rest.remaining() == entry.value.parts(',')[names.size..]
+    invariant every at, name in names {
+      name_in(entry, entry.value.parts(',')[at]) returns tidy and name == tidy
+    }
+
+    invariant are_different(names) and every name in names { keys.has(unicode.name_key(name)) }
+
     name = name_in(entry, typed)
     if not keys.add(unicode.name_key(name)) { fail entry.mistake(:named_twice(name)) }
     names.push(name)
   }
 
   names
+}
+
+spec fn are_different(names: [Text]) -> Bool {
+  every at in 0..names.size {
+    every earlier in 0..at {
+      unicode.name_key(names[earlier]) != unicode.name_key(names[at])
+    }
+  }
 }
 
 fn name_in(entry: Entry, typed: Str) -> Text {
