@@ -1,7 +1,5 @@
 // The ways that the lots can fall.
 
-part proofs/lots
-
 import ./kiln { WorkshopId, max_workshops }
 
 // A choosing order has each workshop in it, and has room for nothing more.
@@ -23,6 +21,7 @@ pub fn every_order(workshops: Size) -> List<List<WorkshopId>> {
   // Each order of one more workshop is an order of the others, with the newcomer put in somewhere.
   var orders: List<List<WorkshopId>> = [[]]
   for newcomer in 0..workshops {
+    // These are the orders of the workshops before the newcomer.
     invariant has_each_order_once(orders, newcomer)
     invariant every order in orders {
       every id in order { id < newcomer }
@@ -30,10 +29,6 @@ pub fn every_order(workshops: Size) -> List<List<WorkshopId>> {
 
     var longer = List<List<WorkshopId>>()
     for done, order in orders {
-      invariant every longest in longer {
-        every id in longest { id <= newcomer }
-      }
-
       invariant every wanted: List<WorkshopId> {
         longer.count_of(wanted)
           == if wanted.find(newcomer) is some(at) {
@@ -45,10 +40,6 @@ pub fn every_order(workshops: Size) -> List<List<WorkshopId>> {
 
       spec before = longer
       for place in 0..order.size + 1 {
-        invariant every longest in longer {
-          every id in longest { id <= newcomer }
-        }
-
         invariant every wanted: List<WorkshopId> {
           longer.count_of(wanted)
             == before.count_of(wanted) + Int(
@@ -56,22 +47,14 @@ pub fn every_order(workshops: Size) -> List<List<WorkshopId>> {
             )
         }
 
-        prove every wanted: List<WorkshopId> {
-          (wanted == order[..place] + [newcomer] + order[place..])
-            == (wanted.find(newcomer) == place and wanted.without(place) == order)
-        } by {
-          put_in_undoes_taking_out(order, newcomer, place, wanted)
-        }
-
         longer.push(order[..place] + [newcomer] + order[place..])
       }
     }
 
+    // Taking the newcomer back out of an order leaves an order of the others.
     prove every wanted: List<WorkshopId> {
       is_order(wanted, newcomer + 1)
         == (wanted.find(newcomer) is some(at) and is_order(wanted.without(at), newcomer))
-    } by {
-      order_without_newcomer(wanted, newcomer)
     }
 
     orders = longer

@@ -12,7 +12,10 @@ pub proof fn settled_is_final(kiln: Kiln, order: [WorkshopId], turns: Turns, rou
   if rounds <= kiln.positions.size {
     stays_settled(kiln, order, turns, rounds, kiln.positions.size)
   } else {
+    // The choosing had already settled after as many rounds as there are positions.
     each_round_takes_one(kiln, order, turns, kiln.positions.size)
+
+    // So the rounds since then have changed nothing.
     stays_settled(kiln, order, turns, kiln.positions.size, rounds)
   }
 }
