@@ -1,34 +1,66 @@
 // Checks the odds against a slow, plain model, which shares no logic with the program.
 import random
-import ./draft { Turns }
-import ./kiln { Kiln, Need, Position }
+import ./draft { Turns, allot }
+import ./kiln { Kiln, Need, Position, WorkshopId }
 import ./odds
 import ./samples { kiln_of, workshop }
 
-data Wish { need: Need, prefers: List<Position>, too_tall_for: List<Position> }
-data Village { positions: Size, wishes: List<Wish> }
+pub data Wish { need: Need, prefers: List<Position>, too_tall_for: List<Position> }
+pub data Village { positions: Size, wishes: List<Wish> }
 type Shares = List<List<Position>>  // What each workshop ends up with.
 
 // Small and crowded, so that wishes collide.
-fn random_village(seed: Int) -> Village {
-  var rng = random.new(seed), wishes = List<Wish>()
+pub fn random_village(seed: Int) -> Village {
+  var rng = random.new(seed)
   positions = 1 + rng.below(8)
-  for _ in 0..1 + rng.below(4) {
+  workshops = 1 + rng.below(4)
+  village_of(edit rng, positions, workshops)
+}
+
+pub fn village_of(edit rng: random.Rng, positions: Size, workshops: Size) -> Village {
+  var wishes = List<Wish>()
+  for _ in 0..workshops {
     var prefers = List.filled_by(positions, position => Position(position))
-    too_tall_for = prefers.filter(_ => rng.below(5) == 0)
+    var too_tall_for = prefers.filter(_ => rng.below(5) == 0)
     rng.shuffle(edit prefers)
+    rng.shuffle(edit too_tall_for)
     if rng.below(2) == 0 { prefers.truncate(rng.below(positions + 1)) }
-    wishes.push(Wish { need: 1 + rng.below(4), prefers, too_tall_for })
+    wishes.push(Wish { need: 1 + rng.below(max(4, positions / 3)), prefers, too_tall_for })
   }
 
   Village { positions, wishes }
+}
+
+// The village's sheet, with positions p0, p1, … and workshops w0, w1, …. It's typed in any of the
+// ways that a sheet allows.
+pub fn Village.sheet(self, seed: Int) -> Text {
+  var rng = random.new(seed)
+  names = List.filled_by(@positions, at => "p{at}")
+  var lines: List<Text> = ["positions: {names.join(", ")}"]
+  for id, wish in @wishes {
+    var details: List<Text> = ["needs: {wish.need}", "prefers:{typed_list(edit rng, wish.prefers)}"]
+    if wish.too_tall_for.size > 0 or rng.below(2) == 0 {
+      details.push("  Too tall for : {typed_list(edit rng, wish.too_tall_for)}")
+    }
+
+    details.extend(["", "# too tall for: p0"])
+    rng.shuffle(edit details)
+    lines.push("workshop: w{id}")
+    lines.append(details)
+  }
+
+  lines.join(if rng.below(2) == 0 { "\n" } else { "\r\n" })
+}
+
+fn typed_list(edit rng: random.Rng, positions: [Position]) -> Text {
+  positions.map(at => if rng.below(2) == 0 { "p{at}" } else { " \tP{at} " }).join(",")
 }
 
 fn Village.kiln(self) -> Kiln {
   kiln_of(@positions, @wishes.map(wish => workshop(wish.need, wish.prefers, wish.too_tall_for)))
 }
 
-fn Wish.usable(self) -> List<Position> { @prefers.filter(at => not @too_tall_for.has(at)) }
+pub fn Wish.usable(self) -> List<Position> { @prefers.filter(at => not @too_tall_for.has(at)) }
 
 // Draws the remaining lots in every way, and returns each order's shares.
 fn Village.outcomes(self, turns: Turns, drawn: [Int] = []) -> List<Shares> {
@@ -70,6 +102,20 @@ fn first_ahead(a: [Int], b: [Int]) -> Int? {
   }
 
   none
+}
+
+test "any one order agrees with the model, in a village of any size" (seed: Int, turns: Turns) {
+  var rng = random.new(seed)
+  for workshops in 1..=8 {
+    positions = 1 + rng.below(30)
+    village = village_of(edit rng, positions, workshops)
+    var order = List.filled_by(workshops, id => WorkshopId(id))
+    rng.shuffle(edit order)
+    shares = village.play(turns, order.map(id => Int(id)))
+    for at, holder in allot(village.kiln(), order, turns).holders {
+      expect holder.map(id => Int(id)) == shares.find_where(share => share.has(at))
+    }
+  }
 }
 
 test "chances and risks agree with the model" (seed: Int, turns: Turns) {

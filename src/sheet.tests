@@ -1,3 +1,6 @@
+import random
+import ./model { village_of }
+
 const start = "positions: a, b\nworkshop: Lan\n"
 
 test "a sheet gives the positions, and each workshop's wishes" {
@@ -18,6 +21,22 @@ test "a sheet gives the positions, and each workshop's wishes" {
     Workshop.new("Nhà Lan", 2, [2, 0], Set.of([Position(1)])),
     Workshop.new("Bình, and sons", 1, [], Set()),
   ]
+}
+
+test "whatever a village writes on its sheet is what reaches the kiln" (seed: Int) {
+  var rng = random.new(seed)
+  positions = 1 + rng.below(60)
+  workshops = 1 + rng.below(8)
+  village = village_of(edit rng, positions, workshops)
+  kiln = read(village.sheet(seed))
+  expect kiln.positions == List.filled_by(positions, at => "p{at}")
+  expect kiln.workshops.size == workshops
+  for id, wish in village.wishes {
+    workshop = kiln.workshops[id]
+    expect workshop.name == "w{id}" and workshop.need == wish.need
+    expect workshop.too_tall_for == Set.of(wish.too_tall_for)
+    expect workshop.ranking == wish.usable()
+  }
 }
 
 test "a name matches whatever its case, its spacing and the way its accents were typed" {
