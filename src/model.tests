@@ -7,7 +7,7 @@ import ./samples { kiln_of, workshop }
 
 pub data Wish { need: Need, prefers: List<Position>, too_tall_for: List<Position> }
 pub data Village { positions: Size, wishes: List<Wish> }
-type Shares = List<List<Position>>  // What each workshop ends up with.
+pub type Shares = List<List<Position>>  // What each workshop ends up with.
 
 // Small and crowded, so that wishes collide.
 pub fn random_village(seed: Int) -> Village {
@@ -63,7 +63,7 @@ fn Village.kiln(self) -> Kiln {
 pub fn Wish.usable(self) -> List<Position> { @prefers.filter(at => not @too_tall_for.has(at)) }
 
 // Draws the remaining lots in every way, and returns each order's shares.
-fn Village.outcomes(self, turns: Turns, drawn: [Int] = []) -> List<Shares> {
+pub fn Village.outcomes(self, turns: Turns, drawn: [Int] = []) -> List<Shares> {
   if drawn.size == @wishes.size { return [@play(turns, drawn)] }
 
   var all = List<Shares>()
@@ -89,14 +89,14 @@ fn Village.play(self, turns: Turns, order: [Int]) -> Shares {
 }
 
 // For each top of the wish's list, how many of those positions it would use from share `id`.
-fn Wish.tops(self, outcomes: [Shares], id: Int) -> List<Int> {
+pub fn Wish.tops(self, outcomes: [Shares], id: Int) -> List<Int> {
   usable = @usable()
   List.filled_by(usable.size, last => {
     outcomes.sum(shares => min(@need, shares[id].count(at => usable[..last + 1].has(at))))
   })
 }
 
-fn first_ahead(a: [Int], b: [Int]) -> Int? {
+pub fn first_ahead(a: [Int], b: [Int]) -> Int? {
   for at in 0..a.size {
     if a[at] > b[at] { return at }
   }

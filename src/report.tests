@@ -87,6 +87,29 @@ test "the two ways are compared for the village, and for each workshop" {
     """)
 }
 
+test "the ways can differ in how many go short, and in how much stays empty" {
+  // Lan's second position is c if she gets to it before Bình, who then goes short, and otherwise d.
+  // Tuấn takes a in the three orders where he's before Lan, so that she takes c in the first round.
+  // In the other three, she opens the second round twice by straight turns, and once otherwise.
+  text = report(sheet.read("""
+    positions: a, b, c, d
+    workshop: Lan
+    needs: 2
+    prefers: a, c, d
+    workshop: Bình
+    needs: 2
+    prefers: b, c
+    workshop: Tuấn
+    needs: 1
+    prefers: a
+    """))
+  expect text.contains("""
+                                        straight  back-and-forth
+    Workshops left short, on average  4/3 (1.33)      7/6 (1.17)
+    Positions left empty, on average  1/3 (0.33)      1/6 (0.17)
+    """)
+}
+
 test "a workshop that gains and loses by each way is told where" {
   text = report(sheet.read("""
     positions: a, b, c, d

@@ -1,0 +1,180 @@
+// Checks every figure that's printed for a sheet against the plain model. The layout and the fixed
+// explanations are left to report.tests.
+import random
+import ./model { Shares, Village, first_ahead, random_village, village_of }
+import ./report { report }
+import ./sheet
+
+// Every order's shares, under one way of taking turns.
+data Way { label: Text, outcomes: List<Shares> }
+
+fn in_lowest_terms(count: Int, orders: Int) -> Text {
+  var bottom = 1
+  while count * bottom % orders != 0 { bottom += 1 }
+  top = count * bottom / orders
+  if bottom == 1 { "{top}" } else { "{top}/{bottom}" }
+}
+
+fn nearest(count: Int, orders: Int) -> Int { count / orders + Int(2 * (count % orders) >= orders) }
+
+fn Way.chance(self, happens: fn(Shares) -> Bool) -> Text {
+  (count, orders) = (@outcomes.count(happens), @outcomes.size)
+  percent = match nearest(1000 * count, orders) {
+    0 if count > 0 => "<0.1"
+    1000 if count < orders => ">99.9"
+    tenths => (F64(tenths) / 10.0).to_fixed(1)
+  }
+
+  "{in_lowest_terms(count, orders)} {percent}%"
+}
+
+fn Way.average(self, total: Int) -> Text {
+  orders = @outcomes.size
+  (whole, left) = (total / orders, total % orders)
+  if left == 0 { return "{whole}" }
+
+  figure = match nearest(100 * left, orders) {
+    0 => "<{whole}.01"
+    100 => ">{whole}.99"
+    hundredths => "{whole}.{hundredths.zero_pad(2)}"
+  }
+
+  "{in_lowest_terms(total, orders)} ({figure})"
+}
+
+fn row(label: Str, ways: [Way], cell: fn(Way) -> Text) -> Text {
+  "{label} {cell(ways[0])} {cell(ways[1])}"
+}
+
+fn top(last: Int) -> Text {
+  if last == 0 { "top choice" } else { "top {last + 1}" }
+}
+
+fn workshop_lines(village: Village, id: Int, ways: [Way]) -> List<Text> {
+  wish = village.wishes[id]
+  var lines: List<Text> = [row("w{id} needs {wish.need}", ways, way => way.label)]
+  for rank, at in wish.usable() {
+    lines.push(row("{rank + 1}. p{at}", ways, way => way.chance(shares => shares[id].has(at))))
+  }
+
+  for at in 0..village.positions {
+    if wish.too_tall_for.has(at) {
+      lines.push("- p{at} (too tall) 0 0.0% 0 0.0%")
+    } else if not wish.prefers.has(at) {
+      lines.push("- p{at} (not listed) 0 0.0% 0 0.0%")
+    }
+  }
+
+  if wish.need > 1 {
+    label = "Gets fewer than {wish.need}"
+    lines.push(row(label, ways, way => way.chance(shares => shares[id].size < wish.need)))
+  }
+
+  lines + [row("Gets nothing", ways, way => way.chance(shares => shares[id].is_empty()))]
+}
+
+fn position_lines(village: Village, way: Way) -> List<Text> {
+  orders = way.outcomes.size
+  names = List.filled_by(village.wishes.size, id => "w{id}")
+  var lines: List<Text> = [
+    "EACH POSITION'S CHANCES, WITH {way.label.upper_ascii()} TURNS",
+    "In how many orders it goes to each workshop, out of {orders.with_commas()}.",
+    "Position {names.join(" ")} (empty) (total)",
+  ]
+
+  for at in 0..village.positions {
+    won = List.filled_by(names.size, id => way.outcomes.count(shares => shares[id].has(at)))
+    counts = won + [orders - won.sum(), orders]
+    lines.push("p{at} {counts.map(count => count.with_commas()).join(" ")}")
+  }
+
+  lines
+}
+
+fn envy_lines(village: Village, way: Way) -> List<Text> {
+  var lines = List<Text>()
+  for id, wish in village.wishes {
+    own = wish.tops(way.outcomes, id)
+    for neighbor in 0..village.wishes.size {
+      theirs = wish.tops(way.outcomes, neighbor)
+      at = first_ahead(theirs, own) else continue
+      grounds = if first_ahead(own, theirs) is none { "clear" } else { "possible" }
+      figures = "{way.average(own[at])} {way.average(theirs[at])}"
+      lines.push("w{id} w{neighbor} {grounds} {top(at)} {figures}")
+    }
+  }
+
+  if lines.is_empty() { return ["With {way.label} turns: none."] }
+  ["With {way.label} turns:", "Workshop Envies Grounds Of its It gets Neighbor gets"] + lines
+}
+
+fn comparison_lines(village: Village, ways: [Way], envy: [List<Text>]) -> List<Text> {
+  var lines: List<Text> = ["THE TWO WAYS COMPARED", "straight back-and-forth"]
+  lines.push(row("Workshops left short, on average", ways, way => {
+    var short = 0
+    for id, wish in village.wishes {
+      short += way.outcomes.count(shares => shares[id].size < wish.need)
+    }
+
+    way.average(short)
+  }))
+
+  lines.push(row("Positions left empty, on average", ways, way => {
+    way.average(way.outcomes.sum(shares => village.positions - shares.sum(share => share.size)))
+  }))
+
+  for grounds in ["clear", "possible"] {
+    cases = envy.map(listed => listed.count(line => line.contains(grounds)))
+    lines.push("Cases of {grounds} envy {cases[0]} {cases[1]}")
+  }
+
+  lines.push("The better way for each workshop, by its own ranking:")
+  for id, wish in village.wishes {
+    (a, b) = (wish.tops(ways[0].outcomes, id), wish.tops(ways[1].outcomes, id))
+    lines.push(match (first_ahead(a, b), first_ahead(b, a)) {
+      (none, none) => "w{id} no difference"
+      (some(_), none) => "w{id} straight"
+      (none, some(_)) => "w{id} back-and-forth"
+      (some(x), some(y)) => {
+        "w{id} it depends: straight for its {top(x)}, back-and-forth for its {top(y)}"
+      }
+    })
+  }
+
+  lines
+}
+
+fn check_report(village: Village, seed: Int) {
+  ways = [
+    Way { label: "straight", outcomes: village.outcomes(:straight) },
+    Way { label: "back-and-forth", outcomes: village.outcomes(:back_and_forth) },
+  ]
+
+  var chances: List<Text> = ["EACH WORKSHOP'S CHANCES"]
+  for id in 0..village.wishes.size { chances.append(workshop_lines(village, id, ways)) }
+  chances.append(ways.flat_map(way => position_lines(village, way)))
+  envy = ways.map(way => envy_lines(village, way))
+
+  text = report(sheet.read(village.sheet(seed)))
+  lines =
+    text.lines().filter(line => not line.is_blank()).map(line => line.words().list().join(" "))
+  opening = lines[0].words().filter_map(word => word.replace(",", "").to_int())
+  expect opening == [village.wishes.size, village.positions, ways[0].outcomes.size]
+
+  heading = lines.find("GROUNDS FOR ENVY") else panic("no section on envy")
+  explanation_lines = 4
+  expect lines[1..heading] == chances
+  expect lines[heading + 1 + explanation_lines..]
+    == envy[0] + envy[1] + comparison_lines(village, ways, envy)
+}
+
+test "every printed figure agrees with the model" (seed: Int) {
+  check_report(random_village(seed), seed)
+}
+
+test "every printed figure agrees with the model, in the larger villages" {
+  set_time_limit(120s)  // The model is slow to play 40,320 orders.
+  workshops = each(5..=8)
+  var rng = random.new(workshops)
+  check_report(village_of(edit rng, 12, workshops), workshops)
+}
