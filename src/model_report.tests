@@ -175,6 +175,7 @@ test "every printed figure agrees with the model" (seed: Int) {
 test "every printed figure agrees with the model, in the larger villages" {
   set_time_limit(120s)  // The model is slow to play 40,320 orders.
   workshops = each(5..=8)
+  positions = each(5, 12)  // Too few for everyone to get one, and enough for a second round.
   var rng = random.new(workshops)
-  check_report(village_of(edit rng, 12, workshops), workshops)
+  check_report(village_of(edit rng, positions, workshops), workshops)
 }

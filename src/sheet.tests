@@ -39,6 +39,16 @@ test "whatever a village writes on its sheet is what reaches the kiln" (seed: In
   }
 }
 
+test "a long list is read to its end" {
+  names = List.filled_by(5000, at => "shelf {at}")
+  all = names.join(", ")
+  all_but_one = names[1..].join(", ")
+  kiln =
+    read("positions: {all}\nworkshop: Lan\nneeds: 1\nprefers: {all}\ntoo tall for: {all_but_one}")
+  expect kiln.positions == names
+  expect kiln.workshops[0].ranking == [0]
+}
+
 test "a name matches whatever its case, its spacing and the way its accents were typed" {
   typed = "CU\u{31b}\u{309}A \u{a0}lo\u{300}"
   kiln = read("positions: cua lo, Cửa lò\nworkshop: Lan\nneeds: 1\nprefers: {typed}")
