@@ -12,6 +12,7 @@ pub table Heading | words: Str {
 }
 
 pub type Problem =
+  | stray_line_break
   | unknown_heading
   | no_positions
   | no_workshop
@@ -28,6 +29,7 @@ pub data Mistake { line: Int, problem: Problem }
 
 pub fn Problem.message(self) -> Text {
   match self {
+    :stray_line_break => "this line has an unusual line break in it, so retype that with Enter"
     :unknown_heading => {
       "expected one of {Heading.all.map(heading => "\"{heading.words}:\"").join(", ")}"
     }
@@ -120,6 +122,10 @@ fn entries_of(text: Str) -> List<Entry> {
   var entries = List<Entry>()
   for index, untrimmed in text.trim_prefix("\u{feff}").lines() {
     line = unicode.trim(untrimmed)
+    if line.char_list().any(is_line_break) {
+      fail Mistake { line: index + 1, problem: :stray_line_break }
+    }
+
     if line.is_empty() or line.starts_with("#") { continue }
 
     unknown = Mistake { line: index + 1, problem: :unknown_heading }
@@ -130,6 +136,12 @@ fn entries_of(text: Str) -> List<Entry> {
   }
 
   entries
+}
+
+// An editor may start a new line at any of these. What its user sees as a "too tall for:" line
+// would then be lost in the comment or the name before it.
+fn is_line_break(char: Char) -> Bool {
+  char is '\r' | '\u{b}' | '\u{c}' | '\u{85}' | '\u{2028}' | '\u{2029}'
 }
 
 fn read_workshop(

@@ -80,6 +80,15 @@ test "a sheet's outline is checked" {
   expect mistake_in("{start}too tall for: a\ntoo tall for: b") == (4, :repeated(:too_tall_for))
 }
 
+test "an unusual line break can't hide a line in a comment or a name" {
+  hidden = each("\r", "\u{b}", "\u{c}", "\u{85}", "\u{2028}", "\u{2029}")
+  wishes = "needs: 1\nprefers: a"
+  expect mistake_in("{start}# Big jars{hidden}too tall for: a\n{wishes}") == (3, :stray_line_break)
+  expect mistake_in("positions: a\nworkshop: Lan{hidden}too tall for: a\n{wishes}")
+    == (2, :stray_line_break)
+  expect mistake_in("{start}{hidden}{wishes}{hidden}") == none
+}
+
 test "names are checked" {
   expect mistake_in("positions: a, A") == (1, :named_twice("A"))
   expect mistake_in("positions: a,, b") == (1, :blank_name)
