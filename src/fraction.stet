@@ -21,6 +21,8 @@ pub fn Fraction.percent(self) -> Text {
 
 // The exact fraction, followed by two decimal places unless it's whole.
 pub fn Fraction.average(self) -> Text {
+  claim result.starts_with(@exact()) and (result == @exact()) == (@count % @orders == 0)
+
   // The figure in brackets never looks like a whole number.
   claim not result.ends_with(".00)")
 
