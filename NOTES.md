@@ -20,6 +20,9 @@
 5. A position's chances, including staying empty, total exactly one.
 6. Envy is judged only by the envious workshop's own ranking.
 7. Rounding never shows a possible thing as impossible, or an uncertain thing as certain.
+8. Straight turns play every round in the order of the lots, and back-and-forth turns play every
+   second round backward.
+9. A sheet is obeyed in full, or else refused.
 
 ## Other rules
 - A workshop that has enough, or has nothing left to take, passes. The others keep their places.

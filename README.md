@@ -61,25 +61,41 @@ values those two. With *clear* grounds, Lan would gain by a swap however much ea
 
 ## What's proved, and what's tested
 
-Proved, for every kiln and every order:
+Proved, for every kiln and both ways of taking turns:
 
-- No position is given twice, or to a workshop that didn't rank it or whose pots are too tall.
-- On its turn, a workshop that still needs a position takes the best free one in its ranking. It
-  never gets more than it needs, and nobody in the order goes short while a position in their
-  ranking stays empty.
-- A position's counts, including staying empty, add up to exactly the number of orders counted.
-  Each order counts it for its holder alone, and pots that don't fit it have a count of zero.
-- Counting an order for envy depends only on the workshop's own ranking and need, and on who holds
-  the positions in that ranking. From those counts, envy is found exactly when a neighbor is ahead
-  in some top part of the ranking, and is clear exactly when the workshop is ahead in none.
+- **Choosing.** Every round follows the order of the lots, and back-and-forth turns play every
+  second round backward. On its turn, a workshop that still needs a position takes the best free one
+  in its ranking. The choosing always ends. src/rules.stet has these rules as they're proved.
+- **What can't happen.** No position is given twice, or to a workshop that didn't rank it or whose
+  pots are too tall. Nobody gets more than they need, or goes short while a position in their
+  ranking stays empty. A workshop that gets nothing lost all of its choices to earlier lots.
+- **Counting.** Every choosing order is counted exactly once. Each count, of a position won or left
+  empty and of going short or getting nothing, is the number of orders in which that happens. A
+  position's counts, including staying empty, add up to the number of orders.
+- **Envy.** It's counted over those same orders, from the workshop's own ranking and need and from
+  who holds the positions in that ranking. A neighbor is listed, once, exactly when it's ahead in
+  some top part of the ranking, with the figures for the shortest such part. The grounds are clear
+  exactly when the workshop is ahead in none.
+- **The better way.** A way is better for a workshop exactly when it's ahead in some top part of the
+  ranking and behind in none. The verdict is "no difference" only if the workshop's chances of the
+  positions in its ranking are all the same.
+- **Rounding.** Only an impossible thing is written as 0.0%, and only a certain one as 100.0%. An
+  average that isn't whole has a figure in brackets, which never ends in .00.
+- **The sheet.** If it's accepted, the kiln has its positions and workshops, and each workshop has
+  the need, the ranking and the "too tall for" list that its own lines give, with no name left out.
+  This starts from lines that have already been split into a heading and a value.
 
 Only tested:
 
-- That every order comes up once (for each number of workshops), and that fractions are exact and
-  rounding hides no small risk (for each chance that can come up).
-- Whose turn comes next, that the choosing ends, that each order is counted, the risks of going
-  without, the list of who envies whom and the better way for each workshop. These are compared
-  with a separate, plain model on random kilns.
-- Reading the sheet, and printing the report.
+- Splitting the sheet into those lines, tidying and matching names, accepting a good sheet, and
+  naming the mistake in a bad one. Random sheets of up to eight workshops have to read back as they
+  were written.
+- The digits of fractions and rounded figures, for each chance that can come up, and for each
+  average up to just past 2.
+- That the report prints each count and verdict in the right row and column. Every printed figure
+  is compared with a separate, plain model, on random villages of up to four workshops and on two
+  fixed ones of each size from five to eight.
+- The report's layout, the command line and the exit codes.
 
-Indexes and arithmetic that aren't proved safe are checked at run time.
+The proofs don't rule out a crash. Indexes and arithmetic that aren't proved safe are checked at run
+time, and so is the limit of one to eight workshops.
