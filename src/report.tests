@@ -126,6 +126,48 @@ test "a workshop that gains and loses by each way is told where" {
   expect text.contains("Lan   it depends: straight for its top 4, back-and-forth for its top 3\n")
 }
 
+test "a workshop whose risk alone changes isn't told that it makes no difference" {
+  text = report(sheet.read("""
+    positions: a, b, c, d, e
+    workshop: Lan
+    needs: 3
+    prefers: c, e, b, d, a
+    workshop: Bình
+    needs: 2
+    prefers: a, c
+    workshop: Hương
+    needs: 3
+    prefers: d, a, e
+    workshop: Tuấn
+    needs: 1
+    prefers: a, d, b, c, e
+    """))
+  expect text.contains("  Gets fewer than 3  19/24   79.2%     7/8   87.5%\n")
+  expect text.contains(
+    "Lan    the same chance of each position, but straight leaves it short less often\n"
+  )
+}
+
+test "a workshop is warned if its better way leaves it short more often" {
+  text = report(sheet.read("""
+    positions: a, b, c, d, e, f
+    workshop: Lan
+    needs: 3
+    prefers: f, c, b, d, e
+    workshop: Bình
+    needs: 4
+    prefers: c, b, d, f, a, e
+    workshop: Hương
+    needs: 3
+    prefers: c
+    workshop: Tuấn
+    needs: 3
+    prefers: b, a
+    """))
+  expect text.contains("  Gets fewer than 3  11/12   91.7%       1  100.0%\n")
+  expect text.contains("Lan    back-and-forth, but straight leaves it short less often\n")
+}
+
 test "grounds for envy are listed with their figures, or there are none" {
   expect report(sheet.read(three))
     .contains("With straight turns: none.\n\nWith back-and-forth turns: none.\n")
