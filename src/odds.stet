@@ -137,6 +137,8 @@ pub spec fn Odds.prospect(self, viewer: Int, id: Int) -> [Int] {
   @viewpoints.get(viewer)?.prospects.get(id) else []
 }
 
+pub spec fn Odds.times_short(self, id: Int) -> Int { @tally.risks.get(id)?.short else 0 }
+
 pub spec fn Odds.sees_ahead(self, viewer: Int, neighbor: Int) -> Bool {
   0 <= viewer < @viewpoints.size
     and 0 <= neighbor < @viewpoints.size
@@ -163,8 +165,16 @@ pub fn compare(id: WorkshopId, first: Odds, second: Odds) -> Verdict {
       result is :mixed(ahead, behind) and is_first_lead(ahead, a, b) and is_first_lead(behind, b, a)
   }
 
-  // A workshop is never told that it makes no difference when any of its chances would change.
-  claim if result is :same { a == b }
+  // A workshop is never told that it makes no difference when its chance of a position, or its risk
+  // of going short, would change.
+  spec short_a = first.times_short(id)
+  spec short_b = second.times_short(id)
+  claim if result is :same { a == b and short_a == short_b }
+
+  // A way is never simply called better when it would leave the workshop short more often.
+  claim if result is :better(way) {
+    (way == first.turns and short_a <= short_b) or (way == second.turns and short_b <= short_a)
+  }
 
   under_first = first.viewpoints[id].prospects[id]
   under_second = second.viewpoints[id].prospects[id]
