@@ -36,7 +36,8 @@
 - Ranks in the report, such as "top 2", leave out the positions that the pots are too tall for.
 - An envy row shows the shortest top of the ranking in which the neighbor is ahead.
 - One way of taking turns is better for a workshop if it brings more of some top part of its
-  ranking on average, and less of none.
+  ranking on average, and less of none. If the other way leaves it short less often, the verdict
+  says so too. So does a verdict that would otherwise be "no difference".
 - Rounded figures take a half upward. A chance that would round to 0.0% or 100.0%, and isn't
   exactly that, is shown as <0.1% or >99.9%. An average that would round to a whole number, and
   isn't exactly that, is shown with a bound too, such as <0.01, >0.99 or <1.01.

@@ -77,8 +77,9 @@ Proved, for every kiln and both ways of taking turns:
   some top part of the ranking, with the figures for the shortest such part. The grounds are clear
   exactly when the workshop is ahead in none.
 - **The better way.** A way is better for a workshop exactly when it's ahead in some top part of the
-  ranking and behind in none. The verdict is "no difference" only if the workshop's chances of the
-  positions in its ranking are all the same.
+  ranking and behind in none. That comes with a warning exactly when the other way leaves the
+  workshop short less often. The verdict is "no difference" only if the workshop's chances of the
+  positions in its ranking, and its risk of going short, are all the same.
 - **Rounding.** Only an impossible thing is written as 0.0%, and only a certain one as 100.0%. An
   average that isn't whole has a figure in brackets, which never ends in .00.
 - **The sheet.** If it's accepted, the kiln has its positions and workshops, and each workshop has
@@ -95,6 +96,7 @@ Only tested:
 - That the report prints each count and verdict in the right row and column. Every printed figure
   is compared with a separate, plain model, on random villages of up to four workshops and on two
   fixed ones of each size from five to eight.
+- That the risk of getting nothing is the same by both ways, which is why no verdict mentions it.
 - The report's layout, the command line and the exit codes.
 
 The proofs don't rule out a crash. Indexes and arithmetic that aren't proved safe are checked at run

@@ -168,9 +168,8 @@ test "the better way of taking turns agrees with the model" (seed: Int) {
     b = wish.tops(village.outcomes(:back_and_forth), id)
     expect (first_ahead(a, b) is not none, first_ahead(b, a) is not none)
       == match odds.compare(id, straight, back_and_forth) {
-        :same => (false, false)
-        :better(:straight) => (true, false)
-        :better(:back_and_forth) => (false, true)
+        :same | :only_safer(_) => (false, false)
+        :better(way) | :better_but_riskier(way, _) => (way == :straight, way == :back_and_forth)
         :mixed(_, _) => (true, true)
       }
   }
@@ -185,6 +184,13 @@ test "workshops with the same wishes have the same chances, and no envy" (seed: 
   weighed = odds.weigh(village.kiln(), turns)
   expect weighed.tally.positions.all(position => position.won_by[0] == position.won_by[twin])
   expect not weighed.grievances().any(found => found.envious == 0 and found.neighbor == twin)
+}
+
+// The verdicts rely on this, since they compare only the risk of going short.
+test "the risk of getting nothing is the same by both ways of taking turns" (seed: Int) {
+  kiln = random_village(seed).kiln()
+  expect odds.weigh(kiln, :straight).tally.risks.map(risk => risk.nothing)
+    == odds.weigh(kiln, :back_and_forth).tally.risks.map(risk => risk.nothing)
 }
 
 test "if everyone needs one position, the ways agree and no envy is clear" (seed: Int) {

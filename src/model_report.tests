@@ -1,7 +1,8 @@
 // Checks every figure that's printed for a sheet against the plain model. The layout and the fixed
 // explanations are left to report.tests.
 import random
-import ./model { Shares, Village, first_ahead, random_village, village_of }
+import ./kiln { Need, Position }
+import ./model { Shares, Village, Wish, first_ahead, random_village, village_of }
 import ./report { report }
 import ./sheet
 
@@ -131,10 +132,20 @@ fn comparison_lines(village: Village, ways: [Way], envy: [List<Text>]) -> List<T
   lines.push("The better way for each workshop, by its own ranking:")
   for id, wish in village.wishes {
     (a, b) = (wish.tops(ways[0].outcomes, id), wish.tops(ways[1].outcomes, id))
+    served = ways.map(way => way.outcomes.count(shares => shares[id].size == wish.need))
+    notes = List.filled_by(2, at => {
+      if served[at] > served[1 - at] {
+        ", but {ways[at].label} leaves it short less often"
+      } else {
+        ""
+      }
+    })
+
     lines.push(match (first_ahead(a, b), first_ahead(b, a)) {
-      (none, none) => "w{id} no difference"
-      (some(_), none) => "w{id} straight"
-      (none, some(_)) => "w{id} back-and-forth"
+      (none, none) if served[0] == served[1] => "w{id} no difference"
+      (none, none) => "w{id} the same chance of each position{notes[0]}{notes[1]}"
+      (some(_), none) => "w{id} straight{notes[1]}"
+      (none, some(_)) => "w{id} back-and-forth{notes[0]}"
       (some(x), some(y)) => {
         "w{id} it depends: straight for its {top(x)}, back-and-forth for its {top(y)}"
       }
@@ -170,6 +181,23 @@ fn check_report(village: Village, seed: Int) {
 
 test "every printed figure agrees with the model" (seed: Int) {
   check_report(random_village(seed), seed)
+}
+
+fn wants(need: Need, take prefers: List<Position>) -> Wish {
+  Wish { need, prefers, too_tall_for: [] }
+}
+
+// Random villages hardly ever have these verdicts. Here is each of them, for each way.
+test "every printed figure agrees with the model, where a ranking and a risk disagree" {
+  wishes: List<Wish> = each(
+    [wants(3, [2, 4, 0, 3]), wants(4, [3, 2, 4]), wants(3, [3, 1]), wants(1, [2, 1, 0, 4, 3])],
+    [wants(3, [3, 1, 0, 4, 2]), wants(2, [3, 2, 0]), wants(1, [2, 4, 1]), wants(3, [1, 3])],
+    [wants(3, [2, 0, 3, 4, 1]), wants(1, [2, 0, 4, 3]), wants(3, [1]), wants(2, [2, 1, 3])],
+    [wants(3, [1, 0, 2, 3, 4]), wants(1, [0, 3, 4]), wants(4, [1, 3, 2]), wants(1, [0, 1])],
+  )
+  village = Village { positions: 5, wishes }
+  expect report(sheet.read(village.sheet(0))).contains("leaves it short less often")
+  check_report(village, 0)
 }
 
 test "every printed figure agrees with the model, in the larger villages" {

@@ -1,6 +1,7 @@
 // Lays out the odds for people to read.
 
 import unicode
+import ./draft { Turns }
 import ./envy { Grounds }
 import ./kiln { Kiln, WorkshopId }
 import ./odds { Odds, Verdict, compare, weigh }
@@ -150,13 +151,17 @@ fn comparison(kiln: Kiln, ways: [Odds]) -> Text {
 fn describe_verdict(verdict: Verdict, ways: [Odds]) -> Text {
   match verdict {
     :same => "no difference"
+    :only_safer(safer) => "the same chance of each position, but {risk_note(safer)}"
     :better(turns) => turns.label
+    :better_but_riskier(better, safer) => "{better.label}, but {risk_note(safer)}"
     :mixed(first, second) => {
       "it depends: {ways[0].turns.label} for its {top_choices(first)}, "
         + "{ways[1].turns.label} for its {top_choices(second)}"
     }
   }
 }
+
+fn risk_note(safer: Turns) -> Text { "{safer.label} leaves it short less often" }
 
 fn average_row(take label: Text, ways: [Odds], count: fn(Odds) -> Int) -> Row {
   [label] + ways.map(odds => odds.per_order(count(odds)).average())
