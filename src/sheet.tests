@@ -89,6 +89,17 @@ test "an unusual line break can't hide a line in a comment or a name" {
   expect mistake_in("{start}{hidden}{wishes}{hidden}") == none
 }
 
+test "a position that's moved to the next line isn't lost as a comment" {
+  wishes = "positions: #1, #2\nworkshop: Lan\nneeds: 1\nprefers: #1, #2\n"
+  expect mistake_in("{wishes}too tall for:\n  #1") is some((6, _))
+  expect mistake_in("{wishes}too tall for: #2\n  #1") is some((6, _))
+}
+
+test "a height limit that's typed beside a workshop's name isn't lost in that name" {
+  expect mistake_in("positions: a\nworkshop: Lan, too tall for: a\nneeds: 1\nprefers: a")
+    is some((2, _))
+}
+
 test "names are checked" {
   expect mistake_in("positions: a, A") == (1, :named_twice("A"))
   expect mistake_in("positions: a,, b") == (1, :blank_name)
