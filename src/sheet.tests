@@ -1,5 +1,5 @@
 import random
-import ./model { village_of }
+import ./model { random_village, village_of }
 
 const start = "positions: a, b\nworkshop: Lan\n"
 
@@ -98,6 +98,44 @@ test "a position that's moved to the next line isn't lost as a comment" {
 test "a height limit that's typed beside a workshop's name isn't lost in that name" {
   expect mistake_in("positions: a\nworkshop: Lan, too tall for: a\nneeds: 1\nprefers: a")
     is some((2, _))
+}
+
+// The text with one line break too many or too few, in every way. A break may also take the place
+// of a comma, or the other way around.
+fn with_a_slip(text: Str) -> List<Text> {
+  var slips = List<Text>()
+  for at, byte in text.bytes {
+    (before, after) = (text[..at], text[at + 1..])
+    slips.push("{before}\n{text[at..]}")
+    if byte == ',' { slips.push("{before}\n{after}") }
+    if byte == '\n' {
+      slips.extend(["", " ", "\t", ", "].map(gap => "{before}{gap}{after}"))
+    }
+  }
+
+  slips
+}
+
+test "a misplaced line break is refused, or else changes nobody's wishes" (seed: Int) {
+  village = random_village(seed)
+
+  // A line that's joined to a comment can't be told from one that's commented out on purpose.
+  var text = village.sheet(seed).lines().filter(line => not line.starts_with("#")).join("\n")
+  prefix = each("Shelf ", "Shelf #", "#", "# ")
+  for at in 0..village.positions {
+    text = text.replace("p{at}", "{prefix}{at}").replace("P{at}", "{prefix.upper_ascii()}{at}")
+  }
+
+  wishes = village.wishes.map(wish => (wish.need, wish.usable(), Set.of(wish.too_tall_for)))
+  expect wishes_in(text) == wishes
+  for slip in with_a_slip(text) {
+    if wishes_in(slip) is some(found) { expect found == wishes }
+  }
+}
+
+fn wishes_in(text: Str) -> List<(Need, List<Position>, Set<Position>)>? {
+  kiln = read(text) catch _ { return none }
+  kiln.workshops.map(workshop => (workshop.need, workshop.ranking, workshop.too_tall_for))
 }
 
 test "names are checked" {
