@@ -32,6 +32,8 @@
   so a ranking has no ties. A position's name can't have a comma in it.
 - A line ends with LF or CR LF. Any other line break inside a line, such as a lone CR or U+2028, is
   a mistake, since it could hide a `too tall for` line in a comment or a name.
+- A workshop's name can't contain "too tall for". And if a position has a name like `#1`, a line
+  that's just that name, or a list that begins with it, is a mistake and not a comment.
 - The first mistake that's found in a sheet is reported with its line, and no odds are printed.
 - Ranks in the report, such as "top 2", leave out the positions that the pots are too tall for.
 - An envy row shows the shortest top of the ranking in which the neighbor is ahead.

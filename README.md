@@ -90,7 +90,8 @@ Only tested:
 
 - Splitting the sheet into those lines, tidying and matching names, accepting a good sheet, and
   naming the mistake in a bad one. Random sheets of up to eight workshops have to read back as they
-  were written.
+  were written. With a line break added or removed, a sheet without comments has to be refused, or
+  keep everyone's wishes.
 - The digits of fractions and rounded figures, for each chance that can come up, and for each
   average up to just past 2.
 - That the report prints each count and verdict in the right row and column. Every printed figure

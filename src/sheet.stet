@@ -13,6 +13,8 @@ pub table Heading | words: Str {
 
 pub type Problem =
   | stray_line_break
+  | position_as_comment(Text)
+  | limit_in_name
   | unknown_heading
   | no_positions
   | no_workshop
@@ -30,6 +32,10 @@ pub data Mistake { line: Int, problem: Problem }
 pub fn Problem.message(self) -> Text {
   match self {
     :stray_line_break => "this line has an unusual line break in it, so retype that with Enter"
+    :position_as_comment(name) => {
+      "\"{name}\" is a position, so put it on the same line as its list, or reword this comment"
+    }
+    :limit_in_name => `"too tall for:" has to be on a line of its own`
     :unknown_heading => {
       "expected one of {Heading.all.map(heading => "\"{heading.words}:\"").join(", ")}"
     }
@@ -51,7 +57,23 @@ type Entry { line: Int, heading: Heading, value: Str }
 
 fn Entry.mistake(self, take problem: Problem) -> Mistake { Mistake { line: @line, problem } }
 
-pub fn read(text: Str) -> Kiln { kiln_from(entries_of(text)) }
+pub fn read(text: Str) -> Kiln {
+  kiln = kiln_from(entries_of(text))
+  check_comments(text, kiln.positions)
+  kiln
+}
+
+// If a position has a name like "#1", a list that runs on to another line can look like a comment.
+fn check_comments(text: Str, positions: [Text]) {
+  keys = Set.of(positions.map(name => unicode.name_key(name)))
+  for index, line in text.lines() {
+    (first, _) = line.cut(',')
+    name = tidied(first)
+    if name.starts_with("#") and keys.has(unicode.name_key(name)) {
+      fail Mistake { line: index + 1, problem: :position_as_comment(name) }
+    }
+  }
+}
 
 fn kiln_from(entries: [Entry]) -> Kiln {
   // The kiln has the first line's positions, and a workshop for each "workshop:" line.
@@ -84,6 +106,7 @@ fn kiln_from(entries: [Entry]) -> Kiln {
     if workshops.size == max_workshops { fail title.mistake(:too_many_workshops) }
 
     name = name_in(title, title.value)
+    if hides_a_limit(name) { fail title.mistake(:limit_in_name) }
     if not keys.add(unicode.name_key(name)) { fail title.mistake(:named_twice(name)) }
 
     end = 1 + (rest[1..].find_where(entry => entry.heading is :workshop) else rest.size - 1)
@@ -143,6 +166,9 @@ fn entries_of(text: Str) -> List<Entry> {
 fn is_line_break(char: Char) -> Bool {
   char is '\r' | '\u{b}' | '\u{c}' | '\u{85}' | '\u{2028}' | '\u{2029}'
 }
+
+// "too tall for:" is the only optional line, so no other check notices if it runs into the name.
+fn hides_a_limit(name: Str) -> Bool { unicode.name_key(name).contains(Heading.too_tall_for.words) }
 
 fn read_workshop(
   title: Entry,
@@ -297,7 +323,7 @@ spec fn are_different(names: [Text]) -> Bool {
 }
 
 fn name_in(entry: Entry, typed: Str) -> Text {
-  name = unicode.words(typed).join(" ")
+  name = tidied(typed)
   if name.is_empty() { fail entry.mistake(:blank_name) }
   if name.char_list().any(char => char.is_unsafe_to_print()) {
     fail entry.mistake(:unprintable_name)
@@ -305,3 +331,5 @@ fn name_in(entry: Entry, typed: Str) -> Text {
 
   name
 }
+
+fn tidied(typed: Str) -> Text { unicode.words(typed).join(" ") }

@@ -91,13 +91,14 @@ test "an unusual line break can't hide a line in a comment or a name" {
 
 test "a position that's moved to the next line isn't lost as a comment" {
   wishes = "positions: #1, #2\nworkshop: Lan\nneeds: 1\nprefers: #1, #2\n"
-  expect mistake_in("{wishes}too tall for:\n  #1") is some((6, _))
-  expect mistake_in("{wishes}too tall for: #2\n  #1") is some((6, _))
+  expect mistake_in("{wishes}too tall for:\n  #1, #2") == (6, :position_as_comment("#1"))
+  expect mistake_in("{wishes}too tall for: #2\n  #1") == (6, :position_as_comment("#1"))
+  expect mistake_in("{wishes}#1 is the low one, by the door\n# #2\n#3") == none
 }
 
 test "a height limit that's typed beside a workshop's name isn't lost in that name" {
   expect mistake_in("positions: a\nworkshop: Lan, too tall for: a\nneeds: 1\nprefers: a")
-    is some((2, _))
+    == (2, :limit_in_name)
 }
 
 // The text with one line break too many or too few, in every way. A break may also take the place
