@@ -2,9 +2,10 @@
 import server/scenarios { CommandResult, run_command }
 
 const alone = "positions: a\nworkshop: Lan\nneeds: 1\nprefers: a\n"
+const village: [u8] = embed "../examples/village.txt"
 
 fn with_tool(scene: fn()) {
-  files: [(Str, [u8])] = [("alone", alone), ("legacy", [0xe0])]
+  files: [(Str, [u8])] = [("alone", alone), ("village", village), ("legacy", [0xe0])]
   scenarios.run(main, autostart: false, files: files, scene)
 }
 
@@ -14,6 +15,25 @@ test "a sheet is read from a file or from standard input" with scenarios {
     expect printed.stdout.starts_with("1 workshop, 1 position, 1 choosing order.\n")
     expect run_command("alone") == printed
     expect run_command("-", input: alone) == printed
+  })
+}
+
+// The example has every kind of line, so it's also a good sample for stet to damage.
+test "the example prints what README.md shows" with scenarios {
+  with_tool(() => {
+    printed = run_command("village").stdout
+    expect printed.contains("""
+      Lan needs 2                       straight  back-and-forth
+        1. Giữa dưới                 1/3   33.3%     1/3   33.3%
+        2. Giữa trên                 1/4   25.0%     1/4   25.0%
+        3. Sát vách                13/24   54.2%    5/12   41.7%
+        4. Cửa lò                      0    0.0%       0    0.0%
+        5. Nóc lò                   5/12   41.7%    7/12   58.3%
+        -  Cuối lò (not listed)        0    0.0%       0    0.0%
+        Gets fewer than 2          11/24   45.8%    5/12   41.7%
+        Gets nothing                   0    0.0%       0    0.0%
+      """)
+    expect printed.contains("Lan       Hương   possible  top 2   7/12 (0.58)   3/4 (0.75)\n")
   })
 }
 
