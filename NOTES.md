@@ -10,6 +10,14 @@
   only as many of the neighbor's positions as it needs itself, best first by its own ranking.
 - **Is envy about the chances, or about one draw?** We assume the chances. After a draw, whoever
   chose last would nearly always envy whoever chose first.
+- **Should the risk of going short decide envy, or the better way?** We assume not, since the spec
+  judges envy only by the ranking. So a neighbor isn't envied just because its share would be a full
+  load more often. And a way can be called better, with a warning, though it leaves the workshop
+  short more often. If a partial load is of no use, that risk should come first.
+- **Are "Hòa" and "Hoà" the same name?** We assume not, though Vietnamese keyboards put that accent
+  in either place. An invisible character, such as a zero-width space, makes a different name too.
+  So a list that uses the other spelling is refused, and a position or a workshop that's entered
+  once in each spelling counts as two.
 
 ## Rules that must always hold
 1. No position is given twice in any order.
@@ -23,6 +31,7 @@
 8. Straight turns play every round in the order of the lots, and back-and-forth turns play every
    second round backward.
 9. A sheet is obeyed in full, or else refused.
+10. A workshop is never told "no difference" when one of its chances or risks would change.
 
 ## Other rules
 - A workshop that has enough, or has nothing left to take, passes. The others keep their places.
@@ -34,12 +43,13 @@
   a mistake, since it could hide a `too tall for` line in a comment or a name.
 - A workshop's name can't contain "too tall for". And if a position has a name like `#1`, a line
   that's just that name, or a list that begins with it, is a mistake and not a comment.
-- The first mistake that's found in a sheet is reported with its line, and no odds are printed.
+- The first mistake that's found in a sheet is reported with its line, and no odds are printed. A
+  sheet that isn't UTF-8 is refused as a whole, with no line.
 - Ranks in the report, such as "top 2", leave out the positions that the pots are too tall for.
 - An envy row shows the shortest top of the ranking in which the neighbor is ahead.
 - One way of taking turns is better for a workshop if it brings more of some top part of its
   ranking on average, and less of none. If the other way leaves it short less often, the verdict
-  says so too. So does a verdict that would otherwise be "no difference".
+  says so too. If only that risk differs, the verdict names the safer way.
 - Rounded figures take a half upward. A chance that would round to 0.0% or 100.0%, and isn't
   exactly that, is shown as <0.1% or >99.9%. An average that would round to a whole number, and
   isn't exactly that, is shown with a bound too, such as <0.01, >0.99 or <1.01.
