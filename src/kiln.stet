@@ -11,6 +11,7 @@ pub type Workshop {
   pub readonly need: Need,
   pub readonly too_tall_for: Set<Position>,
   pub readonly ranking: List<Position>,  // The positions that it would take, best first.
+  pub readonly is_protected: Bool,
 }
   // A workshop would never take a position that its pots don't fit.
   claim every position in @ranking { not @too_tall_for.has(position) }
@@ -21,12 +22,14 @@ pub fn Workshop.new(
   need: Need,
   prefers: [Position],
   take too_tall_for: Set<Position>,
+  is_protected: Bool = false,
 ) -> Workshop {
   claim result.name == name and result.need == need and result.too_tall_for == too_tall_for
   claim result.ranking == prefers.filter(position => not too_tall_for.has(position))
+  claim result.is_protected == is_protected
 
   ranking = prefers.filter(position => not too_tall_for.has(position))
-  Workshop { name, need, too_tall_for, ranking }
+  Workshop { name, need, too_tall_for, ranking, is_protected }
 }
 
 pub data Kiln { positions: List<Text>, workshops: List<Workshop> }

@@ -5,7 +5,13 @@ import ./kiln { Kiln, Need, Position, WorkshopId }
 import ./odds
 import ./samples { kiln_of, workshop }
 
-pub data Wish { need: Need, prefers: List<Position>, too_tall_for: List<Position> }
+pub data Wish {
+  need: Need,
+  prefers: List<Position>,
+  too_tall_for: List<Position>,
+  is_protected: Bool = false,
+}
+
 pub data Village { positions: Size, wishes: List<Wish> }
 pub type Shares = List<List<Position>>  // What each workshop ends up with.
 
@@ -31,6 +37,17 @@ pub fn village_of(edit rng: random.Rng, positions: Size, workshops: Size) -> Vil
   Village { positions, wishes }
 }
 
+// The village as it is, and in another run of the test with some or all of its workshops protected.
+pub fn Village.with_and_without_protection(self, seed: Int) -> Village {
+  if each(false, true) { @with_protection(seed) } else { self }
+}
+
+pub fn Village.with_protection(self, seed: Int) -> Village {
+  var rng = random.new(~seed), wishes = copy @wishes
+  for _ in 0..1 + rng.below(2 * wishes.size) { wishes[rng.below(wishes.size)].is_protected = true }
+  Village { positions: @positions, wishes }
+}
+
 // The village's sheet, with positions p0, p1, … and workshops w0, w1, …. It's typed in any of the
 // ways that a sheet allows.
 pub fn Village.sheet(self, seed: Int) -> Text {
@@ -41,6 +58,12 @@ pub fn Village.sheet(self, seed: Int) -> Text {
     var details: List<Text> = ["needs: {wish.need}", "prefers:{typed_list(edit rng, wish.prefers)}"]
     if wish.too_tall_for.size > 0 or rng.below(2) == 0 {
       details.push("  Too tall for : {typed_list(edit rng, wish.too_tall_for)}")
+    }
+
+    if wish.is_protected {
+      details.push(if rng.below(2) == 0 { "protected: yes" } else { " Protected :YES " })
+    } else if rng.below(2) == 0 {
+      details.push("protected: No")
     }
 
     details.extend(["", "# too tall for: p0"])
@@ -57,7 +80,9 @@ fn typed_list(edit rng: random.Rng, positions: [Position]) -> Text {
 }
 
 fn Village.kiln(self) -> Kiln {
-  kiln_of(@positions, @wishes.map(wish => workshop(wish.need, wish.prefers, wish.too_tall_for)))
+  kiln_of(@positions, @wishes.map(wish => {
+    workshop(wish.need, wish.prefers, wish.too_tall_for, wish.is_protected)
+  }))
 }
 
 pub fn Wish.usable(self) -> List<Position> { @prefers.filter(at => not @too_tall_for.has(at)) }

@@ -1,8 +1,13 @@
 // Kilns for tests.
 import ./kiln { Kiln, Need, Position, Workshop }
 
-pub fn workshop(need: Need, prefers: [Position], too_tall_for: [Position] = []) -> Workshop {
-  Workshop.new("a workshop", need, prefers, Set.of(too_tall_for))
+pub fn workshop(
+  need: Need,
+  prefers: [Position],
+  too_tall_for: [Position] = [],
+  is_protected: Bool = false,
+) -> Workshop {
+  Workshop.new("a workshop", need, prefers, Set.of(too_tall_for), is_protected)
 }
 
 pub fn kiln_of(positions: Size, take workshops: List<Workshop>) -> Kiln {

@@ -9,12 +9,14 @@ pub table Heading | words: Str {
   needs           | "needs"
   prefers         | "prefers"
   too_tall_for    | "too tall for"
+  protected       | "protected"
 }
 
 pub type Problem =
   | stray_line_break
   | position_as_comment(Text)
   | limit_in_name
+  | protection_in_name
   | unknown_heading
   | no_positions
   | no_workshop
@@ -26,6 +28,7 @@ pub type Problem =
   | named_twice(Text)
   | unknown_position(Text)
   | bad_need
+  | bad_protection
 
 pub data Mistake { line: Int, problem: Problem }
 
@@ -36,6 +39,9 @@ pub fn Problem.message(self) -> Text {
       "\"{name}\" is a position, so put it on the same line as its list, or reword this comment"
     }
     :limit_in_name => `"too tall for:" has to be on a line of its own`
+    :protection_in_name => {
+      `a workshop's name can't contain "protected", which goes on a line of its own`
+    }
     :unknown_heading => {
       "expected one of {Heading.all.map(heading => "\"{heading.words}:\"").join(", ")}"
     }
@@ -49,6 +55,7 @@ pub fn Problem.message(self) -> Text {
     :named_twice(name) => "\"{name}\" is named twice"
     :unknown_position(name) => "the kiln has no position called \"{name}\""
     :bad_need => "expected a whole number from 1 to {Int.max_value()}"
+    :bad_protection => `expected "yes" or "no"`
   }
 }
 
@@ -106,7 +113,8 @@ fn kiln_from(entries: [Entry]) -> Kiln {
     if workshops.size == max_workshops { fail title.mistake(:too_many_workshops) }
 
     name = name_in(title, title.value)
-    if hides_a_limit(name) { fail title.mistake(:limit_in_name) }
+    if hides(name, :too_tall_for) { fail title.mistake(:limit_in_name) }
+    if hides(name, :protected) { fail title.mistake(:protection_in_name) }
     if not keys.add(unicode.name_key(name)) { fail title.mistake(:named_twice(name)) }
 
     end = 1 + (rest[1..].find_where(entry => entry.heading is :workshop) else rest.size - 1)
@@ -138,6 +146,7 @@ spec fn obeys(workshop: Workshop, entry: Entry, positions: Positions) -> Bool {
       and workshop.ranking == listed.filter(position => not workshop.too_tall_for.has(position))
     :too_tall_for => positions.listed_in(entry) returns listed
       and every position: Position { workshop.too_tall_for.has(position) == listed.has(position) }
+    :protected => entry.value.lower_ascii() == if workshop.is_protected { "yes" } else { "no" }
   }
 }
 
@@ -167,8 +176,8 @@ fn is_line_break(char: Char) -> Bool {
   char is '\r' | '\u{b}' | '\u{c}' | '\u{85}' | '\u{2028}' | '\u{2029}'
 }
 
-// "too tall for:" is the only optional line, so no other check notices if it runs into the name.
-fn hides_a_limit(name: Str) -> Bool { unicode.name_key(name).contains(Heading.too_tall_for.words) }
+// No other check notices if an optional line runs into the workshop's name.
+fn hides(name: Str, optional: Heading) -> Bool { unicode.name_key(name).contains(optional.words) }
 
 fn read_workshop(
   title: Entry,
@@ -176,7 +185,7 @@ fn read_workshop(
   details: [Entry],
   positions: Positions,
 ) -> Workshop {
-  // The workshop has the need, the ranking and the height limits that its lines give, in full.
+  // The workshop has the need, ranking, height limits and protection that its lines give, in full.
   claim if succeeds {
     result.name == name and every entry in details {
       entry.heading is not :workshop and obeys(result, entry, positions)
@@ -200,8 +209,13 @@ fn read_workshop(
     result.too_tall_for.is_empty() or details.any(entry => entry.heading is :too_tall_for)
   }
 
+  // A workshop is only protected if the sheet says so.
+  claim if succeeds and result.is_protected { details.any(entry => entry.heading is :protected) }
+
   var need: Need? = none, prefers: List<Position>? = none, too_tall_for = Set<Position>()
+  var is_protected = false
   for at, entry in details {
+    invariant not is_protected or details[..at].any(seen => seen.heading is :protected)
     invariant too_tall_for.is_empty() or details[..at].any(seen => seen.heading is :too_tall_for)
     invariant if prefers is some(listed) {
       every position in listed { position < positions.names.size }
@@ -225,6 +239,7 @@ fn read_workshop(
         :prefers => positions.listed_in(seen) returns listed and prefers == listed
         :too_tall_for => positions.listed_in(seen) returns listed
           and every position: Position { too_tall_for.has(position) == listed.has(position) }
+        :protected => seen.value.lower_ascii() == if is_protected { "yes" } else { "no" }
       }
     }
 
@@ -236,6 +251,7 @@ fn read_workshop(
       :needs => need = need_in(entry)
       :prefers => prefers = positions.listed_in(entry)
       :too_tall_for => too_tall_for = Set.of(positions.listed_in(entry))
+      :protected => is_protected = protection_in(entry)
       :positions | :workshop => fail entry.mistake(:repeated(entry.heading))
     }
   }
@@ -245,12 +261,21 @@ fn read_workshop(
     need else fail title.mistake(:missing(:needs)),
     prefers else fail title.mistake(:missing(:prefers)),
     too_tall_for,
+    is_protected,
   )
 }
 
 fn need_in(entry: Entry) -> Need {
   number = entry.value.to_int() else fail entry.mistake(:bad_need)
   Need.of(number) else fail entry.mistake(:bad_need)
+}
+
+fn protection_in(entry: Entry) -> Bool {
+  match entry.value.lower_ascii() {
+    "yes" => true
+    "no" => false
+    else => fail entry.mistake(:bad_protection)
+  }
 }
 
 // The kiln's positions, and a way to find one by its name.

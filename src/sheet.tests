@@ -27,7 +27,7 @@ test "whatever a village writes on its sheet is what reaches the kiln" (seed: In
   var rng = random.new(seed)
   positions = 1 + rng.below(60)
   workshops = 1 + rng.below(8)
-  village = village_of(edit rng, positions, workshops)
+  village = village_of(edit rng, positions, workshops).with_and_without_protection(seed)
   kiln = read(village.sheet(seed))
   expect kiln.positions == List.filled_by(positions, at => "p{at}")
   expect kiln.workshops.size == workshops
@@ -35,7 +35,7 @@ test "whatever a village writes on its sheet is what reaches the kiln" (seed: In
     workshop = kiln.workshops[id]
     expect workshop.name == "w{id}" and workshop.need == wish.need
     expect workshop.too_tall_for == Set.of(wish.too_tall_for)
-    expect workshop.ranking == wish.usable()
+    expect workshop.ranking == wish.usable() and workshop.is_protected == wish.is_protected
   }
 }
 
@@ -118,7 +118,7 @@ fn with_a_slip(text: Str) -> List<Text> {
 }
 
 test "a misplaced line break is refused, or else changes nobody's wishes" (seed: Int) {
-  village = random_village(seed)
+  village = random_village(seed).with_and_without_protection(seed)
 
   // A line that's joined to a comment can't be told from one that's commented out on purpose.
   var text = village.sheet(seed).lines().filter(line => not line.starts_with("#")).join("\n")
@@ -127,16 +127,21 @@ test "a misplaced line break is refused, or else changes nobody's wishes" (seed:
     text = text.replace("p{at}", "{prefix}{at}").replace("P{at}", "{prefix.upper_ascii()}{at}")
   }
 
-  wishes = village.wishes.map(wish => (wish.need, wish.usable(), Set.of(wish.too_tall_for)))
+  wishes = village.wishes.map(wish => {
+    (wish.need, wish.usable(), Set.of(wish.too_tall_for), wish.is_protected)
+  })
+
   expect wishes_in(text) == wishes
   for slip in with_a_slip(text) {
     if wishes_in(slip) is some(found) { expect found == wishes }
   }
 }
 
-fn wishes_in(text: Str) -> List<(Need, List<Position>, Set<Position>)>? {
+fn wishes_in(text: Str) -> List<(Need, List<Position>, Set<Position>, Bool)>? {
   kiln = read(text) catch _ { return none }
-  kiln.workshops.map(workshop => (workshop.need, workshop.ranking, workshop.too_tall_for))
+  kiln.workshops.map(workshop => {
+    (workshop.need, workshop.ranking, workshop.too_tall_for, workshop.is_protected)
+  })
 }
 
 test "names are checked" {
@@ -153,6 +158,26 @@ test "names are checked" {
 test "a need is a whole number, from one up" {
   need = each("", "0", "-1", "1.5", "two", "9223372036854775808")
   expect mistake_in("{start}needs: {need}") == (3, :bad_need)
+}
+
+test "a workshop is protected only if its line says yes, in any letter case" {
+  (line, is_protected) =
+    each(("protected: yes", true), ("PROTECTED: yEs", true), ("protected: NO", false), ("", false))
+  expect read("{start}{line}\nneeds: 1\nprefers: a").workshops[0].is_protected == is_protected
+}
+
+test "protection is a yes or a no, given once" {
+  value = each("", "maybe", "y", "true", "có", "yes, no", "yes # agreed")
+  expect mistake_in("{start}protected: {value}") == (3, :bad_protection)
+  expect mistake_in("{start}protected: no\nprotected: no") == (4, :repeated(:protected))
+  expect mistake_in("positions: a\nprotected: yes") == (2, :no_workshop)
+}
+
+test "protection that's typed beside a workshop's name isn't lost in that name" {
+  name = each("Lan protected: yes", "Lan (PROTECTED)", "Unprotected")
+  expect mistake_in("positions: a\nworkshop: {name}\nneeds: 1\nprefers: a")
+    == (2, :protection_in_name)
+  expect mistake_in("positions: Protected\nworkshop: Lan\nneeds: 1\nprefers: protected") == none
 }
 
 test "eight workshops can draw lots, but not nine" {
