@@ -3,6 +3,7 @@ import random
 import ./draft { Turns, allot }
 import ./kiln { Kiln, Need, Position, WorkshopId }
 import ./odds
+import ./promise { Promise }
 import ./samples { kiln_of, workshop }
 
 pub data Wish {
@@ -87,6 +88,47 @@ fn Village.kiln(self) -> Kiln {
 
 pub fn Wish.usable(self) -> List<Position> { @prefers.filter(at => not @too_tall_for.has(at)) }
 
+pub fn Village.promise(self) -> Int { @most_protected(List.filled(@wishes.size, [])) }
+
+// The most that the protected workshops could hold together, if everyone keeps these shares. Each
+// position that one of them still needs is a load, and we find places for as many loads as we can.
+fn Village.most_protected(self, shares: Shares) -> Int {
+  var held = 0, loads = List<List<Position>>()
+  for id, wish in @wishes {
+    if not wish.is_protected { continue }
+    held += shares[id].size
+    for _ in shares[id].size..wish.need { loads.push(wish.free_choices(shares)) }
+  }
+
+  var placed: List<Int?> = List.filled(@positions, none)
+  for load in 0..loads.size {
+    var tried = List.filled(@positions, false)
+    if find_place(load, loads, edit placed, edit tried) { held += 1 }
+  }
+
+  held
+}
+
+// Puts the load in one of its positions, and moves the load that's there if it can go elsewhere.
+fn find_place(load: Int, loads: [List<Position>], edit placed: [Int?], edit tried: [Bool]) -> Bool {
+  for at in loads[load] {
+    if tried[at] { continue }
+    tried[at] = true
+    if placed[at] is some(other) and not find_place(other, loads, edit placed, edit tried) {
+      continue
+    }
+
+    placed[at] = load
+    return true
+  }
+
+  false
+}
+
+fn Wish.free_choices(self, shares: Shares) -> List<Position> {
+  @usable().filter(at => shares.all(share => not share.has(at)))
+}
+
 // Draws the remaining lots in every way, and returns each order's shares.
 pub fn Village.outcomes(self, turns: Turns, drawn: [Int] = []) -> List<Shares> {
   if drawn.size == @wishes.size { return [@play(turns, drawn)] }
@@ -105,7 +147,7 @@ fn Village.play(self, turns: Turns, order: [Int]) -> Shares {
     for place in 0..order.size {
       is_backward = turns == :back_and_forth and round % 2 == 1
       id = order[if is_backward { order.size - 1 - place } else { place }]
-      free = @wishes[id].usable().filter(at => shares.all(share => not share.has(at)))
+      free = @wishes[id].free_choices(shares)
       if shares[id].size < @wishes[id].need and free.size > 0 { shares[id].push(free[0]) }
     }
   }
@@ -127,6 +169,15 @@ pub fn first_ahead(a: [Int], b: [Int]) -> Int? {
   }
 
   none
+}
+
+test "the promise agrees with the model, in a village of any size" (seed: Int) {
+  var rng = random.new(seed)
+  for workshops in 1..=8 {
+    positions = 1 + rng.below(30)
+    village = village_of(edit rng, positions, workshops).with_protection(seed)
+    expect Promise.new(village.kiln()).positions == village.promise()
+  }
 }
 
 test "any one order agrees with the model, in a village of any size" (seed: Int, turns: Turns) {

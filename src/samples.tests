@@ -10,6 +10,10 @@ pub fn workshop(
   Workshop.new("a workshop", need, prefers, Set.of(too_tall_for), is_protected)
 }
 
+pub fn protected(need: Need, prefers: [Position]) -> Workshop {
+  workshop(need, prefers, is_protected: true)
+}
+
 pub fn kiln_of(positions: Size, take workshops: List<Workshop>) -> Kiln {
   Kiln { positions: List.filled_by(positions, position => "p{position}"), workshops }
 }
