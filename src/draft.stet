@@ -1,11 +1,19 @@
 // Who gets which position, once the lots have fixed the choosing order.
 
 import ./kiln { Kiln, Position, Workshop, WorkshopId }
+import ./promise { Promise }
 import ./rules
 
 pub table Turns  | label: Str {
   straight       | "straight"        // 1 2 3, 1 2 3, 1 2 3
   back_and_forth | "back-and-forth"  // 1 2 3, 3 2 1, 1 2 3
+}
+
+pub fn Turns.start_next_round(self, edit choosers: List<WorkshopId>) {
+  match self {
+    :straight => {}
+    :back_and_forth => choosers.reverse()
+  }
 }
 
 // Who holds each position, and how many each workshop has been given.
@@ -37,35 +45,52 @@ pub spec fn Allotment.is_taken(self, position: Position) -> Bool {
   position < @holders.size and @holders[position] is not none
 }
 
-// `passed` counts the positions at the top of the workshop's ranking that are known to be taken,
-// so that a later turn doesn't search them again.
-fn Allotment.take_turn(edit self, id: WorkshopId, workshop: Workshop, edit passed: Size) {
-  proved require id < @given.size and passed <= workshop.ranking.size
-  proved require every position in workshop.ranking[..passed] { @is_taken(position) }
-  claim old passed <= passed <= workshop.ranking.size
-  claim every position in workshop.ranking[..passed] { @is_taken(position) }
+// The choosing in one order, part of the way through. `passed` counts the positions at the top of
+// each workshop's ranking that are known to be taken or forbidden to it, so that a later turn
+// doesn't search them again.
+pub type Draft { pub readonly allotment: Allotment, promise: Promise?, passed: List<Size> }
 
-  // A workshop that still needs a position takes the best free one in its ranking, if there is one.
-  claim if (old @given)[id] < workshop.need
-      and workshop.ranking.first_where(position => not (old self).is_taken(position))
-        is some(best) {
-    @holders == (old @holders).with_item_at(best, id)
-      and @given == (old @given).with_item_at(id, (old @given)[id] + 1)
-  } else {
-    identical(self, old self)
-  }
-
-  if @given[id] >= workshop.need { return }
-
-  while passed < workshop.ranking.size {
-    position = workshop.ranking[passed]
-    passed += 1
-    if @holders[position] is none { return @give(position, id) }
+pub fn Draft.new(kiln: Kiln, promise: Promise) -> Draft {
+  Draft {
+    allotment: Allotment.new(kiln),
+    // A promise of nothing can't be broken, and it's faster not to follow it.
+    promise: if promise.positions > 0 { promise } else { none },
+    passed: List.filled(kiln.workshops.size, 0),
   }
 }
 
+// Returns the position that the workshop takes, if it takes one.
+pub inline fn Draft.take_turn(edit self, kiln: Kiln, id: WorkshopId) -> Position? {
+  proved require @is_under_way(kiln)
+  claim @is_under_way(kiln)
+
+  // A workshop that still needs a position takes the best free one in its ranking after which the
+  // promise can still be kept, if there is one.
+  claim result == rules.choice(kiln, old @allotment.holders, id)
+  claim @allotment.holders == rules.after_turn(kiln, old @allotment.holders, id)
+
+  workshop = kiln.workshops[id]
+  if @allotment.given[id] >= workshop.need { return none }
+
+  for rank in @passed[id]..workshop.ranking.size {
+    position = workshop.ranking[rank]
+    if @allotment.holders[position] is not none { continue }
+    if edit @promise is some(promise) {
+      if promise.forbids(id, position) { continue }
+      promise.record(id, position)
+    }
+
+    @allotment.give(position, id)
+    @passed[id] = rank + 1
+    return position
+  }
+
+  @passed[id] = workshop.ranking.size
+  none
+}
+
 // Plays rounds of turns, one position to a turn, until nobody can take any more.
-pub fn allot(kiln: Kiln, order: [WorkshopId], turns: Turns) -> Allotment {
+pub fn allot(kiln: Kiln, promise: Promise, order: [WorkshopId], turns: Turns) -> Allotment {
   claim result.holders.size == kiln.positions.size and result.given.size == kiln.workshops.size
 
   // The turns go in the order that the rules give, and the choosing comes to an end.
@@ -83,61 +108,57 @@ pub fn allot(kiln: Kiln, order: [WorkshopId], turns: Turns) -> Allotment {
   claim every id, count in result.given { count <= kiln.workshops[id].need }
 
   // Nobody goes short while a position that they could use stays empty.
-  claim every id in order {
-    result.given[id] == kiln.workshops[id].need
-      or every position in kiln.workshops[id].ranking { result.is_taken(position) }
+  claim if rules.has_all_protected(kiln, order) {
+    every id in order {
+      result.given[id] == kiln.workshops[id].need
+        or every position in kiln.workshops[id].ranking { result.is_taken(position) }
+    }
   }
 
-  var allotment = Allotment.new(kiln), choosers = copy order
-  var passed = List.filled(kiln.workshops.size, Size(0))
+  var draft = Draft.new(kiln, promise), choosers = copy order
   spec var rounds = 0
-  while choosers.any(id => is_choosing(kiln.workshops[id], allotment.given[id], passed[id])) {
+  while choosers.any(id => draft.is_choosing(kiln, id)) {
     invariant is_permutation(choosers, order)
-    invariant is_under_way(kiln, allotment, passed)
-    invariant rounds >= 0 and allotment.holders == rules.after_rounds(kiln, order, turns, rounds)
+    invariant draft.is_under_way(kiln)
+    invariant rounds >= 0
+    invariant draft.allotment.holders == rules.after_rounds(kiln, order, turns, rounds)
     invariant choosers == rules.choosers_in(order, turns, rounds + 1)
-    decreases kiln.workshops.sum(workshop => workshop.ranking.size) - passed.sum()
+    decreases kiln.workshops.sum(workshop => workshop.ranking.size) - draft.passed.sum()
 
-    spec before = allotment.holders
-    spec progress = passed.sum()
+    spec before = draft.allotment.holders
+    spec progress = draft.passed.sum()
     for place, id in choosers {
-      invariant is_under_way(kiln, allotment, passed)
-      invariant allotment.holders == rules.after_turns(kiln, before, choosers[..place])
-      invariant passed.sum() >= progress
-      invariant passed.sum() > progress or any waiting in choosers[place..] {
-        waiting < passed.size
-          and is_choosing(kiln.workshops[waiting], allotment.given[waiting], passed[waiting])
+      invariant draft.is_under_way(kiln)
+      invariant draft.allotment.holders == rules.after_turns(kiln, before, choosers[..place])
+      invariant draft.passed.sum() >= progress
+      invariant draft.passed.sum() > progress or any waiting in choosers[place..] {
+        waiting < draft.passed.size and draft.is_choosing(kiln, waiting)
       }
 
-      allotment.take_turn(id, kiln.workshops[id], edit passed[id])
+      _ = draft.take_turn(kiln, id)
     }
 
     spec rounds += 1
-    match turns {
-      :straight => {}
-      :back_and_forth => choosers.reverse()
-    }
+    turns.start_next_round(edit choosers)
   }
 
   proof rules.settled_is_final(kiln, order, turns, rounds)
-  allotment
+  draft.allotment
 }
 
-fn is_choosing(workshop: Workshop, given: Int, passed: Size) -> Bool {
-  given < workshop.need and passed < workshop.ranking.size
+fn Draft.is_choosing(self, kiln: Kiln, id: WorkshopId) -> Bool {
+  @allotment.given[id] < kiln.workshops[id].need and @passed[id] < kiln.workshops[id].ranking.size
 }
 
 // What holds between any two turns.
-spec fn is_under_way(kiln: Kiln, allotment: Allotment, passed: [Size]) -> Bool {
-  allotment.holders.size == kiln.positions.size
-    and allotment.given.size == kiln.workshops.size
-    and passed.size == kiln.workshops.size
+pub spec fn Draft.is_under_way(self, kiln: Kiln) -> Bool {
+  @allotment.holders.size == kiln.positions.size
+    and @allotment.given.size == kiln.workshops.size
+    and @passed.size == kiln.workshops.size
+    and rules.is_allowed(kiln, @allotment.holders)
     and every id, workshop in kiln.workshops {
-      allotment.given[id] <= workshop.need
-        and passed[id] <= workshop.ranking.size
-        and every position in workshop.ranking[..passed[id]] { allotment.is_taken(position) }
-    }
-    and every position, holder in allotment.holders {
-      if holder is some(id) { kiln.workshops[id].ranking.has(position) }
+      @passed[id] <= workshop.ranking.size and every position in workshop.ranking[..@passed[id]] {
+        not rules.may_take(kiln, @allotment.holders, id, position)
+      }
     }
 }

@@ -142,13 +142,18 @@ pub fn Village.outcomes(self, turns: Turns, drawn: [Int] = []) -> List<Shares> {
 }
 
 fn Village.play(self, turns: Turns, order: [Int]) -> Shares {
+  promise = @promise()
   var shares = List.filled(order.size, List<Position>())
   for round in 0..@positions {
     for place in 0..order.size {
       is_backward = turns == :back_and_forth and round % 2 == 1
       id = order[if is_backward { order.size - 1 - place } else { place }]
-      free = @wishes[id].free_choices(shares)
-      if shares[id].size < @wishes[id].need and free.size > 0 { shares[id].push(free[0]) }
+      if shares[id].size == @wishes[id].need { continue }
+      for at in @wishes[id].free_choices(shares) {
+        shares[id].push(at)
+        if @most_protected(shares) == promise { break }
+        _ = shares[id].pop()
+      }
     }
   }
 
@@ -181,21 +186,24 @@ test "the promise agrees with the model, in a village of any size" (seed: Int) {
 }
 
 test "any one order agrees with the model, in a village of any size" (seed: Int, turns: Turns) {
+  has_protection = each(false, true)
   var rng = random.new(seed)
   for workshops in 1..=8 {
     positions = 1 + rng.below(30)
-    village = village_of(edit rng, positions, workshops)
+    var village = village_of(edit rng, positions, workshops)
+    if has_protection { village = village.with_protection(seed) }
     var order = List.filled_by(workshops, id => WorkshopId(id))
     rng.shuffle(edit order)
     shares = village.play(turns, order.map(id => Int(id)))
-    for at, holder in allot(village.kiln(), order, turns).holders {
+    kiln = village.kiln()
+    for at, holder in allot(kiln, Promise.new(kiln), order, turns).holders {
       expect holder.map(id => Int(id)) == shares.find_where(share => share.has(at))
     }
   }
 }
 
 test "chances and risks agree with the model" (seed: Int, turns: Turns) {
-  village = random_village(seed)
+  village = random_village(seed).with_and_without_protection(seed)
   outcomes = village.outcomes(turns)
   tally = odds.weigh(village.kiln(), turns).tally
   expect tally.orders == outcomes.size
@@ -214,7 +222,7 @@ test "chances and risks agree with the model" (seed: Int, turns: Turns) {
 }
 
 test "envy agrees with the model" (seed: Int, turns: Turns) {
-  village = random_village(seed)
+  village = random_village(seed).with_and_without_protection(seed)
   outcomes = village.outcomes(turns)
   var expected = List<(Int, Int, Bool, Int, Int, Int)>()
   for id, wish in village.wishes {
@@ -236,7 +244,7 @@ test "envy agrees with the model" (seed: Int, turns: Turns) {
 }
 
 test "the better way of taking turns agrees with the model" (seed: Int) {
-  village = random_village(seed)
+  village = random_village(seed).with_and_without_protection(seed)
   straight = odds.weigh(village.kiln(), :straight)
   back_and_forth = odds.weigh(village.kiln(), :back_and_forth)
   for id, wish in village.wishes {
@@ -254,7 +262,7 @@ test "the better way of taking turns agrees with the model" (seed: Int) {
 // The rest are facts about fair lots, which don't rest on the model.
 
 test "workshops with the same wishes have the same chances, and no envy" (seed: Int, turns: Turns) {
-  var village = random_village(seed)
+  var village = random_village(seed).with_and_without_protection(seed)
   twin = village.wishes.size
   village.wishes.push(village.wishes[0])
   weighed = odds.weigh(village.kiln(), turns)
@@ -264,13 +272,13 @@ test "workshops with the same wishes have the same chances, and no envy" (seed: 
 
 // The verdicts rely on this, since they compare only the risk of going short.
 test "the risk of getting nothing is the same by both ways of taking turns" (seed: Int) {
-  kiln = random_village(seed).kiln()
+  kiln = random_village(seed).with_and_without_protection(seed).kiln()
   expect odds.weigh(kiln, :straight).tally.risks.map(risk => risk.nothing)
     == odds.weigh(kiln, :back_and_forth).tally.risks.map(risk => risk.nothing)
 }
 
 test "if everyone needs one position, the ways agree and no envy is clear" (seed: Int) {
-  var village = random_village(seed)
+  var village = random_village(seed)  // A protected workshop can be clearly envied.
   for edit wish in village.wishes { wish.need = 1 }
   straight = odds.weigh(village.kiln(), :straight)
   expect straight.tally.positions == odds.weigh(village.kiln(), :back_and_forth).tally.positions

@@ -180,7 +180,7 @@ fn check_report(village: Village, seed: Int) {
 }
 
 test "every printed figure agrees with the model" (seed: Int) {
-  check_report(random_village(seed), seed)
+  check_report(random_village(seed).with_and_without_protection(seed), seed)
 }
 
 fn wants(need: Need, take prefers: List<Position>) -> Wish {

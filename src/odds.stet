@@ -5,6 +5,7 @@ import ./envy { Envy, Viewpoint, is_held_by, would_use }
 import ./fraction { Fraction }
 import ./kiln { Kiln, WorkshopId }
 import ./lots
+import ./promise { Promise }
 import ./prospects { Lead, first_lead, is_first_lead, is_never_ahead }
 import ./rules { is_free, outcome, share_size }
 import ./tally { Tally }
@@ -35,12 +36,13 @@ pub fn weigh(kiln: Kiln, turns: Turns) -> Odds {
 
   var tally = Tally.new(kiln)
   var viewpoints = kiln.workshops.map(workshop => Viewpoint.new(workshop, kiln.workshops.size))
+  promise = Promise.new(kiln)
   orders = lots.every_order(kiln.workshops.size)
   for done, order in orders {
     invariant is_tally_of(tally, kiln, turns, orders[..done])
     invariant are_viewpoints_of(viewpoints, kiln, turns, orders[..done])
 
-    allotment = allot(kiln, order, turns)
+    allotment = allot(kiln, promise, order, turns)
     tally.add(kiln, allotment)
     for edit viewpoint in viewpoints { viewpoint.add(allotment.holders) }
   }

@@ -22,3 +22,10 @@ test "the promise counts what the workshops could hold by making way for each ot
 test "eight of the largest needs don't overflow" {
   expect promised(3, List.filled(8, protected(Int.max_value(), [2, 0]))) == 2
 }
+
+test "the last position that a protected workshop can use is forbidden to the others" {
+  var promise = Promise.new(kiln_of(3, [workshop(3, [0, 1, 2]), protected(1, [0, 1])]))
+  expect not promise.forbids(0, 0) and not promise.forbids(0, 1)
+  promise.record(0, 0)
+  expect promise.forbids(0, 1) and not promise.forbids(0, 2) and not promise.forbids(1, 1)
+}

@@ -3,7 +3,7 @@
 part proofs/rules
 
 import ./draft { Turns }
-import ./kiln { Kiln, WorkshopId }
+import ./kiln { Kiln, Position, WorkshopId }
 
 // Who holds each position once the choosing is over. A round in which nobody takes a position is
 // followed only by others like it, so there's no need for more rounds than positions.
@@ -21,7 +21,7 @@ pub spec fn after_rounds(
 ) -> [WorkshopId?] {
   claim result.size == kiln.positions.size
 
-  if rounds <= 0 { return kiln.positions.map(_ => none) }
+  if rounds <= 0 { return empty(kiln) }
   after_turns(kiln, after_rounds(kiln, order, turns, rounds - 1), choosers_in(order, turns, rounds))
 }
 
@@ -41,15 +41,80 @@ pub spec fn after_turns(
   after_turn(kiln, after_turns(kiln, holders, choosers[..choosers.size - 1]), last)
 }
 
-// A workshop that still needs a position takes the best free one in its ranking, or else passes.
 pub spec fn after_turn(kiln: Kiln, holders: [WorkshopId?], id: WorkshopId) -> [WorkshopId?] {
   claim result.size == holders.size
 
-  workshop = kiln.workshops.get(id) else return holders
-  if share_size(holders, id) >= workshop.need { return holders }
-  best = workshop.ranking.first_where(position => is_free(holders, position)) else return holders
+  best = choice(kiln, holders, id) else return holders
   holders.with_item_at(best, id)
 }
+
+// A workshop that still needs a position takes the best one in its ranking that it may.
+pub spec fn choice(kiln: Kiln, holders: [WorkshopId?], id: WorkshopId) -> Position? {
+  workshop = try kiln.workshops.get(id)
+  if share_size(holders, id) >= workshop.need { return none }
+  workshop.ranking.first_where(position => may_take(kiln, holders, id, position))
+}
+
+// The position is free, and the promise could still be kept if the workshop took it.
+pub spec fn may_take(kiln: Kiln, holders: [WorkshopId?], id: WorkshopId, position: Int) -> Bool {
+  is_free(holders, position) and can_reach(kiln, holders.with_item_at(position, id), promised(kiln))
+}
+
+// The greatest number of positions that the protected workshops could hold together.
+pub spec fn promised(kiln: Kiln) -> Int { most_up_to(kiln, kiln.positions.size) }
+
+pub spec fn most_up_to(kiln: Kiln, limit: Int) -> Int {
+  if limit <= 0 { return 0 }
+  if can_reach(kiln, empty(kiln), limit) { limit } else { most_up_to(kiln, limit - 1) }
+}
+
+pub spec data Filling { holders: List<WorkshopId?> }
+
+// The free positions could be handed out so that the protected workshops have this many in all.
+pub spec fn can_reach(kiln: Kiln, holders: [WorkshopId?], total: Int) -> Bool {
+  opaque
+
+  any filled: Filling {
+    keeps(holders, filled.holders)
+      and is_allowed(kiln, filled.holders)
+      and protected_share(kiln, filled.holders) >= total
+  }
+}
+
+// Whatever was held earlier is still held, by the same workshop.
+pub spec fn keeps(earlier: [WorkshopId?], later: [WorkshopId?]) -> Bool {
+  earlier.size == later.size
+    and every position, holder in earlier { holder is none or later[position] == holder }
+}
+
+// Each workshop holds only positions in its own ranking, and no more than it needs.
+pub spec fn is_allowed(kiln: Kiln, holders: [WorkshopId?]) -> Bool {
+  holders.size == kiln.positions.size
+    and every position, holder in holders {
+      if holder is some(id) { ranks(kiln, id, position) }
+    }
+    and every id, workshop in kiln.workshops { share_size(holders, id) <= workshop.need }
+}
+
+pub spec fn ranks(kiln: Kiln, id: Int, position: Int) -> Bool {
+  kiln.workshops.get(id) is some(workshop) and any ranked in workshop.ranking { ranked == position }
+}
+
+pub spec fn is_protected(kiln: Kiln, id: Int) -> Bool {
+  kiln.workshops.get(id) is some(workshop) and workshop.is_protected
+}
+
+pub spec fn protected_share(kiln: Kiln, holders: [WorkshopId?]) -> Int {
+  range_list(0, kiln.workshops.size).sum(id => {
+    if is_protected(kiln, id) { share_size(holders, id) } else { 0 }
+  })
+}
+
+pub spec fn has_all_protected(kiln: Kiln, order: [WorkshopId]) -> Bool {
+  every id, workshop in kiln.workshops { not workshop.is_protected or order.has(id) }
+}
+
+pub spec fn empty(kiln: Kiln) -> [WorkshopId?] { kiln.positions.map(_ => none) }
 
 pub spec fn share_size(holders: [WorkshopId?], id: Int) -> Int {
   holders.count(holder => holder == id)
@@ -64,23 +129,27 @@ pub spec fn is_settled(kiln: Kiln, holders: [WorkshopId?], order: [WorkshopId]) 
   every id in order { after_turn(kiln, holders, id) == holders }
 }
 
-// A workshop that gets nothing lost every position in its ranking to those who drew earlier lots.
+// If a workshop gets nothing, each position in its ranking went to those who drew earlier lots, or
+// would have broken the promise on its first turn.
 pub proof fn nobody_jumps_the_queue(kiln: Kiln, order: [WorkshopId], turns: Turns, place: Size) {
   require place < order.size and order[place] < kiln.workshops.size
 
   spec holders = outcome(kiln, order, turns)
+  spec before = after_turns(kiln, empty(kiln), order[..place])
   claim share_size(holders, order[place]) > 0
     or every position in kiln.workshops[order[place]].ranking {
-      if holders.get(position) is some(holder) { holder is some(id) and order[..place].has(id) }
+      if holders.get(position) is some(holder) {
+        (holder is some(id) and order[..place].has(id))
+          or not can_reach(kiln, before.with_item_at(position, order[place]), promised(kiln))
+      }
     }
 
   if kiln.positions.size > 0 {
-    spec empty = after_rounds(kiln, order, turns, 0)
-    only_choosers_take(kiln, empty, order[..place])
-    turns_keep(kiln, empty, order, place + 1)
+    only_choosers_take(kiln, empty(kiln), order[..place])
+    turns_keep(kiln, empty(kiln), order, place + 1)
     rounds_keep(kiln, order, turns, 1, kiln.positions.size)
-    spec mine = after_turns(kiln, empty, order[..place + 1])
-    prove mine == after_turn(kiln, after_turns(kiln, empty, order[..place]), order[place])
+    spec mine = after_turns(kiln, empty(kiln), order[..place + 1])
+    prove mine == after_turn(kiln, before, order[place])
     prove keeps(mine, holders)
   }
 }

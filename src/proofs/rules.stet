@@ -63,12 +63,6 @@ proof fn round_takes_or_passes(kiln: Kiln, holders: [WorkshopId?], choosers: [Wo
   }
 }
 
-// Whatever was held earlier is still held, by the same workshop.
-spec fn keeps(earlier: [WorkshopId?], later: [WorkshopId?]) -> Bool {
-  earlier.size == later.size
-    and every position, holder in earlier { holder is none or later[position] == holder }
-}
-
 proof fn turns_keep(kiln: Kiln, holders: [WorkshopId?], choosers: [WorkshopId], done: Int) {
   require 0 <= done <= choosers.size
   claim keeps(after_turns(kiln, holders, choosers[..done]), after_turns(kiln, holders, choosers))
