@@ -34,3 +34,16 @@ pub fn Workshop.new(
 
 pub data Kiln { positions: List<Text>, workshops: List<Workshop> }
   where 1 <= workshops.size <= max_workshops
+
+// The same kiln and wishes, with nobody protected.
+pub fn Kiln.without_protection(self) -> Kiln {
+  claim result.positions == @positions and result.workshops.size == @workshops.size
+  claim every id, workshop in result.workshops {
+    not workshop.is_protected
+      and workshop.need == @workshops[id].need
+      and workshop.ranking == @workshops[id].ranking
+  }
+
+  workshops = @workshops.map(workshop => Workshop { ..workshop, is_protected: false })
+  Kiln { positions: @positions, workshops }
+}

@@ -155,12 +155,43 @@ fn comparison_lines(village: Village, ways: [Way], envy: [List<Text>]) -> List<T
   lines
 }
 
-fn check_report(village: Village, seed: Int) {
-  ways = [
+fn protection_lines(village: Village, ways: [Way]) -> List<Text> {
+  var names = List<Text>(), wishes = copy village.wishes
+  for id, edit wish in wishes {
+    if wish.is_protected { names.push("w{id}") }
+    wish.is_protected = false
+  }
+
+  if names.is_empty() { return [] }
+
+  var lines: List<Text> = [
+    "WHAT PROTECTION CHANGES",
+    "Protected: {names.join(", ")}",
+    "Positions promised: {village.promise()}",
+    "Risk of going short straight back-and-forth",
+  ]
+
+  without = ways_of(Village { positions: village.positions, wishes })
+  for id, wish in wishes {
+    label = "w{id}, with protection"
+    lines.push(row(label, ways, way => way.chance(shares => shares[id].size < wish.need)))
+    lines.push(
+      row("w{id}, without", without, way => way.chance(shares => shares[id].size < wish.need))
+    )
+  }
+
+  lines
+}
+
+fn ways_of(village: Village) -> List<Way> {
+  [
     Way { label: "straight", outcomes: village.outcomes(:straight) },
     Way { label: "back-and-forth", outcomes: village.outcomes(:back_and_forth) },
   ]
+}
 
+fn check_report(village: Village, seed: Int) {
+  ways = ways_of(village)
   var chances: List<Text> = ["EACH WORKSHOP'S CHANCES"]
   for id in 0..village.wishes.size { chances.append(workshop_lines(village, id, ways)) }
   chances.append(ways.flat_map(way => position_lines(village, way)))
@@ -176,7 +207,7 @@ fn check_report(village: Village, seed: Int) {
   explanation_lines = 4
   expect lines[1..heading] == chances
   expect lines[heading + 1 + explanation_lines..]
-    == envy[0] + envy[1] + comparison_lines(village, ways, envy)
+    == envy[0] + envy[1] + comparison_lines(village, ways, envy) + protection_lines(village, ways)
 }
 
 test "every printed figure agrees with the model" (seed: Int) {
@@ -206,4 +237,11 @@ test "every printed figure agrees with the model, in the larger villages" {
   positions = each(5, 12)  // Too few for everyone to get one, and enough for a second round.
   var rng = random.new(workshops)
   check_report(village_of(edit rng, positions, workshops), workshops)
+}
+
+test "every printed figure agrees with the model, in the larger villages with protection" {
+  set_time_limit(120s)  // The model is slower still when it has a promise to keep.
+  (workshops, positions) = each((5, 5), (5, 12), (6, 5), (6, 12), (7, 8), (8, 5))
+  var rng = random.new(workshops)
+  check_report(village_of(edit rng, positions, workshops).with_protection(positions), workshops)
 }

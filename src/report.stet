@@ -5,13 +5,14 @@ import ./draft { Turns }
 import ./envy { Grounds }
 import ./kiln { Kiln, WorkshopId }
 import ./odds { Odds, Verdict, compare, weigh }
+import ./promise { Promise }
 import ./prospects { Lead }
 
 type Row = List<Text>
 
 pub fn report(kiln: Kiln) -> Text {
-  ways = [weigh(kiln, :straight), weigh(kiln, :back_and_forth)]
-  sections = [
+  ways = both_ways(kiln)
+  var sections: List<Text> = [
     opening(kiln, ways[0].tally.orders),
     workshop_chances(kiln, ways),
     position_chances(kiln, ways[0]),
@@ -20,8 +21,12 @@ pub fn report(kiln: Kiln) -> Text {
     comparison(kiln, ways),
   ]
 
+  if kiln.workshops.any(workshop => workshop.is_protected) { sections.push(protection(kiln, ways)) }
+
   sections.join("\n")
 }
+
+fn both_ways(kiln: Kiln) -> List<Odds> { [weigh(kiln, :straight), weigh(kiln, :back_and_forth)] }
 
 fn opening(kiln: Kiln, orders: Int) -> Text {
   workshops = kiln.workshops.size.with_noun("workshop", "workshops")
@@ -162,6 +167,25 @@ fn describe_verdict(verdict: Verdict, ways: [Odds]) -> Text {
 }
 
 fn risk_note(safer: Turns) -> Text { "{safer.label} leaves it short less often" }
+
+fn protection(kiln: Kiln, ways: [Odds]) -> Text {
+  ways_without = both_ways(kiln.without_protection())
+  var names = List<Text>(), rows: List<Row> = [ways_heading("Risk of going short", ways)]
+  for id, workshop in kiln.workshops {
+    name = workshop.name
+    if workshop.is_protected { names.push(name) }
+    rows.push(chance_row("  {name}, with protection", ways, odds => odds.tally.risks[id].short))
+    rows.push(chance_row("  {name}, without", ways_without, odds => odds.tally.risks[id].short))
+  }
+
+  """
+    WHAT PROTECTION CHANGES
+    Protected: {names.join(", ")}
+    Positions promised: {Promise.new(kiln).positions.with_commas()}
+
+    {lay_out(rows)}
+    """
+}
 
 fn average_row(take label: Text, ways: [Odds], count: fn(Odds) -> Int) -> Row {
   [label] + ways.map(odds => odds.per_order(count(odds)).average())

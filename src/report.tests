@@ -1,3 +1,4 @@
+import ./samples { protected_village }
 import ./sheet
 
 // Small enough to work out by hand. Lan and Tuấn toss for Giữa. If Lan loses, she takes Cửa at
@@ -210,4 +211,213 @@ test "a chance that's one order short of certain isn't shown as 1.00" {
   printed = report(sheet.read(text))
   expect not printed.contains("(1.00)")
   expect printed.contains("719/720 (>0.99)")
+}
+
+test "the whole report follows the promise, and ends with what protection changes" {
+  text = report(sheet.read("""
+    positions: Đáy, Giữa, Nóc
+
+    workshop: Lan
+    needs: 1
+    prefers: Đáy, Giữa, Nóc
+
+    workshop: Bình
+    needs: 1
+    prefers: Giữa, Đáy
+    too tall for: Giữa, Nóc
+    protected: yes
+    """))
+  expect text == """
+    2 workshops, 3 positions, 2 equally likely choosing orders.
+
+    EACH WORKSHOP'S CHANCES
+
+    Lan needs 1            straight  back-and-forth
+      1. Đáy              0    0.0%       0    0.0%
+      2. Giữa             1  100.0%       1  100.0%
+      3. Nóc              0    0.0%       0    0.0%
+      Gets nothing        0    0.0%       0    0.0%
+
+    Bình needs 1           straight  back-and-forth
+      1. Đáy              1  100.0%       1  100.0%
+      -  Giữa (too tall)  0    0.0%       0    0.0%
+      -  Nóc (too tall)   0    0.0%       0    0.0%
+      Gets nothing        0    0.0%       0    0.0%
+
+    EACH POSITION'S CHANCES, WITH STRAIGHT TURNS
+    In how many orders it goes to each workshop, out of 2.
+
+    Position  Lan  Bình  (empty)  (total)
+    Đáy         0     2        0        2
+    Giữa        2     0        0        2
+    Nóc         0     0        2        2
+
+    EACH POSITION'S CHANCES, WITH BACK-AND-FORTH TURNS
+    In how many orders it goes to each workshop, out of 2.
+
+    Position  Lan  Bình  (empty)  (total)
+    Đáy         0     2        0        2
+    Giữa        2     0        0        2
+    Nóc         0     0        2        2
+
+    GROUNDS FOR ENVY
+    A workshop has grounds if a neighbor averages more of its top choices than it
+    does itself, counting no more than it needs. The grounds are clear if it is
+    nowhere ahead of that neighbor. Otherwise they are possible, and depend on how
+    much it values those choices.
+
+    With straight turns:
+      Workshop  Envies  Grounds  Of its      It gets  Neighbor gets
+      Lan       Bình    clear    top choice  0        1
+
+    With back-and-forth turns:
+      Workshop  Envies  Grounds  Of its      It gets  Neighbor gets
+      Lan       Bình    clear    top choice  0        1
+
+    THE TWO WAYS COMPARED
+
+                                      straight  back-and-forth
+    Workshops left short, on average         0               0
+    Positions left empty, on average         1               1
+    Cases of clear envy                      1               1
+    Cases of possible envy                   0               0
+
+    The better way for each workshop, by its own ranking:
+      Lan   no difference
+      Bình  no difference
+
+    WHAT PROTECTION CHANGES
+    Protected: Bình
+    Positions promised: 1
+
+    Risk of going short         straight  back-and-forth
+      Lan, with protection     0    0.0%       0    0.0%
+      Lan, without             0    0.0%       0    0.0%
+      Bình, with protection    0    0.0%       0    0.0%
+      Bình, without          1/2   50.0%     1/2   50.0%
+
+    """
+}
+
+test "protection can cost a neighbor its full load, and give it grounds for envy" {
+  expect report(sheet.read(protected_village)) == """
+    4 workshops, 6 positions, 24 equally likely choosing orders.
+
+    EACH WORKSHOP'S CHANCES
+
+    Lan needs 2                     straight  back-and-forth
+      1. Giữa dưới                 0    0.0%       0    0.0%
+      2. Giữa trên               1/2   50.0%     1/2   50.0%
+      3. Sát vách                  0    0.0%       0    0.0%
+      4. Cửa lò                    0    0.0%       0    0.0%
+      5. Nóc lò                  1/2   50.0%     1/2   50.0%
+      -  Cuối lò (not listed)      0    0.0%       0    0.0%
+      Gets fewer than 2            1  100.0%       1  100.0%
+      Gets nothing                 0    0.0%       0    0.0%
+
+    Bình needs 2                    straight  back-and-forth
+      1. Giữa dưới               1/2   50.0%     1/2   50.0%
+      2. Cửa lò                  1/2   50.0%     1/2   50.0%
+      3. Sát vách                  1  100.0%       1  100.0%
+      -  Giữa trên (too tall)      0    0.0%       0    0.0%
+      -  Nóc lò (too tall)         0    0.0%       0    0.0%
+      -  Cuối lò (not listed)      0    0.0%       0    0.0%
+      Gets fewer than 2            0    0.0%       0    0.0%
+      Gets nothing                 0    0.0%       0    0.0%
+
+    Hương needs 2                   straight  back-and-forth
+      1. Giữa trên               1/2   50.0%     1/2   50.0%
+      2. Sát vách                  0    0.0%       0    0.0%
+      3. Giữa dưới                 0    0.0%       0    0.0%
+      4. Nóc lò                  1/2   50.0%     1/2   50.0%
+      5. Cuối lò                   1  100.0%       1  100.0%
+      -  Cửa lò (not listed)       0    0.0%       0    0.0%
+      Gets fewer than 2            0    0.0%       0    0.0%
+      Gets nothing                 0    0.0%       0    0.0%
+
+    Tuấn needs 1                    straight  back-and-forth
+      1. Giữa dưới               1/2   50.0%     1/2   50.0%
+      2. Cửa lò                  1/2   50.0%     1/2   50.0%
+      -  Giữa trên (not listed)    0    0.0%       0    0.0%
+      -  Sát vách (not listed)     0    0.0%       0    0.0%
+      -  Nóc lò (too tall)         0    0.0%       0    0.0%
+      -  Cuối lò (not listed)      0    0.0%       0    0.0%
+      Gets nothing                 0    0.0%       0    0.0%
+
+    EACH POSITION'S CHANCES, WITH STRAIGHT TURNS
+    In how many orders it goes to each workshop, out of 24.
+
+    Position   Lan  Bình  Hương  Tuấn  (empty)  (total)
+    Cửa lò       0    12      0    12        0       24
+    Giữa dưới    0    12      0    12        0       24
+    Giữa trên   12     0     12     0        0       24
+    Sát vách     0    24      0     0        0       24
+    Nóc lò      12     0     12     0        0       24
+    Cuối lò      0     0     24     0        0       24
+
+    EACH POSITION'S CHANCES, WITH BACK-AND-FORTH TURNS
+    In how many orders it goes to each workshop, out of 24.
+
+    Position   Lan  Bình  Hương  Tuấn  (empty)  (total)
+    Cửa lò       0    12      0    12        0       24
+    Giữa dưới    0    12      0    12        0       24
+    Giữa trên   12     0     12     0        0       24
+    Sát vách     0    24      0     0        0       24
+    Nóc lò      12     0     12     0        0       24
+    Cuối lò      0     0     24     0        0       24
+
+    GROUNDS FOR ENVY
+    A workshop has grounds if a neighbor averages more of its top choices than it
+    does itself, counting no more than it needs. The grounds are clear if it is
+    nowhere ahead of that neighbor. Otherwise they are possible, and depend on how
+    much it values those choices.
+
+    With straight turns:
+      Workshop  Envies  Grounds   Of its      It gets     Neighbor gets
+      Lan       Bình    clear     top choice  0           1/2 (0.50)
+      Lan       Tuấn    clear     top choice  0           1/2 (0.50)
+      Hương     Bình    possible  top 2       1/2 (0.50)  1
+
+    With back-and-forth turns:
+      Workshop  Envies  Grounds   Of its      It gets     Neighbor gets
+      Lan       Bình    clear     top choice  0           1/2 (0.50)
+      Lan       Tuấn    clear     top choice  0           1/2 (0.50)
+      Hương     Bình    possible  top 2       1/2 (0.50)  1
+
+    THE TWO WAYS COMPARED
+
+                                      straight  back-and-forth
+    Workshops left short, on average         1               1
+    Positions left empty, on average         0               0
+    Cases of clear envy                      2               2
+    Cases of possible envy                   1               1
+
+    The better way for each workshop, by its own ranking:
+      Lan    no difference
+      Bình   no difference
+      Hương  no difference
+      Tuấn   no difference
+
+    WHAT PROTECTION CHANGES
+    Protected: Bình, Tuấn
+    Positions promised: 3
+
+    Risk of going short            straight  back-and-forth
+      Lan, with protection        1  100.0%       1  100.0%
+      Lan, without            11/24   45.8%    5/12   41.7%
+      Bình, with protection       0    0.0%       0    0.0%
+      Bình, without               1  100.0%   11/12   91.7%
+      Hương, with protection      0    0.0%       0    0.0%
+      Hương, without              0    0.0%       0    0.0%
+      Tuấn, with protection       0    0.0%       0    0.0%
+      Tuấn, without             1/6   16.7%     1/6   16.7%
+
+    """
+}
+
+test "the last section is there exactly when someone is protected, even if nothing is promised" {
+  expect report(sheet.read("{three}\nprotected: no")) == report(sheet.read(three))
+  expect not report(sheet.read(three)).contains("PROTECTION")
+  expect report(sheet.read("{three}\nworkshop: Mai\nneeds: 1\nprefers:\nprotected: yes"))
+    .contains("WHAT PROTECTION CHANGES\nProtected: Mai\nPositions promised: 0\n")
 }
