@@ -1,6 +1,7 @@
 // Checks the odds against a slow, plain model, which shares no logic with the program.
 import random
 import ./draft { Turns, allot }
+import ./draw
 import ./kiln { Kiln, Need, Position, WorkshopId }
 import ./odds
 import ./promise { Promise }
@@ -198,6 +199,28 @@ test "any one order agrees with the model, in a village of any size" (seed: Int,
     kiln = village.kiln()
     for at, holder in allot(kiln, Promise.new(kiln), order, turns).holders {
       expect holder.map(id => Int(id)) == shares.find_where(share => share.has(at))
+    }
+  }
+}
+
+test "a played-out draw ends as the report counts it, and keeps the promise" (
+  seed: Int,
+  turns: Turns,
+) {
+  var rng = random.new(seed)
+  for workshops in 1..=8 {
+    positions = 1 + rng.below(60)
+    village = village_of(edit rng, positions, workshops).with_protection(seed)
+    var order = List.filled_by(workshops, id => WorkshopId(id))
+    rng.shuffle(edit order)
+    kiln = village.kiln()
+    holders = draw.play(kiln, order, turns).allotment.holders
+    expect holders == allot(kiln, Promise.new(kiln), order, turns).holders
+    expect holders.count(holder => holder is some(id) and village.wishes[id].is_protected)
+      == village.promise()
+    for id, wish in village.wishes {
+      expect holders.count(holder => holder == WorkshopId(id)) == wish.need
+        or wish.usable().all(at => holders[at] is not none)
     }
   }
 }
