@@ -143,18 +143,34 @@ pub fn Village.outcomes(self, turns: Turns, drawn: [Int] = []) -> List<Shares> {
 }
 
 fn Village.play(self, turns: Turns, order: [Int]) -> Shares {
+  @watch(turns, order, (_, _, _, _) => {})
+}
+
+// Calls `see` with the round, the workshop, its share and what it passed over, after each turn on
+// which it still needed a position. The extra round lets the last workshop find the kiln full.
+pub fn Village.watch(
+  self,
+  turns: Turns,
+  order: [Int],
+  see: fn(Int, Int, [Position], [Position]),
+) -> Shares {
   promise = @promise()
   var shares = List.filled(order.size, List<Position>())
-  for round in 0..@positions {
+  for round in 0..@positions + 1 {
     for place in 0..order.size {
       is_backward = turns == :back_and_forth and round % 2 == 1
       id = order[if is_backward { order.size - 1 - place } else { place }]
       if shares[id].size == @wishes[id].need { continue }
+
+      var passed_over = List<Position>()
       for at in @wishes[id].free_choices(shares) {
         shares[id].push(at)
         if @most_protected(shares) == promise { break }
         _ = shares[id].pop()
+        passed_over.push(at)
       }
+
+      see(round, id, shares[id], passed_over)
     }
   }
 

@@ -1,7 +1,9 @@
 // Checks every figure that's printed for a sheet against the plain model. The layout and the fixed
 // explanations are left to report.tests.
 import random
-import ./kiln { Need, Position }
+import ./draft { Turns }
+import ./draw_report { draw_report }
+import ./kiln { Need, Position, WorkshopId }
 import ./model { Shares, Village, Wish, first_ahead, random_village, village_of }
 import ./report { report }
 import ./sheet
@@ -190,6 +192,10 @@ fn ways_of(village: Village) -> List<Way> {
   ]
 }
 
+fn without_layout(text: Str) -> List<Text> {
+  text.lines().filter(line => not line.is_blank()).map(line => line.words().list().join(" "))
+}
+
 fn check_report(village: Village, seed: Int) {
   ways = ways_of(village)
   var chances: List<Text> = ["EACH WORKSHOP'S CHANCES"]
@@ -197,9 +203,7 @@ fn check_report(village: Village, seed: Int) {
   chances.append(ways.flat_map(way => position_lines(village, way)))
   envy = ways.map(way => envy_lines(village, way))
 
-  text = report(sheet.read(village.sheet(seed)))
-  lines =
-    text.lines().filter(line => not line.is_blank()).map(line => line.words().list().join(" "))
+  lines = without_layout(report(sheet.read(village.sheet(seed))))
   opening = lines[0].words().filter_map(word => word.replace(",", "").to_int())
   expect opening == [village.wishes.size, village.positions, ways[0].outcomes.size]
 
@@ -244,4 +248,49 @@ test "every printed figure agrees with the model, in the larger villages with pr
   (workshops, positions) = each((5, 5), (5, 12), (6, 5), (6, 12), (7, 8), (8, 5))
   var rng = random.new(workshops)
   check_report(village_of(edit rng, positions, workshops).with_protection(positions), workshops)
+}
+
+fn draw_lines(village: Village, turns: Turns, order: [Int]) -> List<Text> {
+  var lines = List<Text>(), stopped = Set<Int>()
+  shares = village.watch(turns, order, (round, id, share, passed_over) => {
+    if stopped.has(id) { return }
+    _ = lines.push_unique("Round {round + 1}")
+    var line = "w{id} "
+    if share.size > round {
+      line.add("takes p{share[round]}")
+    } else {
+      line.add("stops with {share.size} of {village.wishes[id].need}")
+      stopped.add(id)
+    }
+
+    for place, at in passed_over {
+      line.add(if place == 0 { ", passing over p{at}" } else { ", p{at}" })
+    }
+
+    lines.push(line)
+  })
+
+  lines.push("Position Workshop")
+  for at in 0..village.positions {
+    holder = shares.find_where(share => share.has(at))
+    lines.push(if holder is some(id) { "p{at} w{id}" } else { "p{at} (empty)" })
+  }
+
+  lines
+}
+
+test "every line of a played-out draw agrees with the model, in a village of any size" (seed: Int) {
+  has_protection = each(false, true)
+  var rng = random.new(seed)
+  for workshops in 1..=8 {
+    positions = 1 + rng.below(20)
+    var village = village_of(edit rng, positions, workshops)
+    if has_protection { village = village.with_protection(seed) }
+    var order = List.filled_by(workshops, id => Int(id))
+    rng.shuffle(edit order)
+    text = draw_report(sheet.read(village.sheet(seed)), order.map(id => WorkshopId(id)))
+    straight = ["WITH STRAIGHT TURNS"] + draw_lines(village, :straight, order)
+    back_and_forth = ["WITH BACK-AND-FORTH TURNS"] + draw_lines(village, :back_and_forth, order)
+    expect without_layout(text) == straight + back_and_forth
+  }
 }
