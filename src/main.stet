@@ -1,8 +1,10 @@
-// kiln-lots SHEET
+// kiln-lots SHEET [--drawn NAME NAME ...]
 
 import cli
 import io
 import system
+import ./draw_report { draw_report }
+import ./drawn
 import ./report { report }
 import ./sheet
 
@@ -17,9 +19,14 @@ import ./sheet
 //     needs: 2
 //     prefers: Middle, Door
 //     too tall for: Top
-data Options { sheet: cli.FileOrDash }
+//     protected: yes
+data Options {
+  sheet: cli.FileOrDash,
+  drawn: Bool,               // play out the draw that was made, in place of the report
+  names: List<cli.AnyText>,  // after --drawn, every workshop, first lot first
+} where drawn or names.is_empty(), "after the sheet, expected --drawn and then the workshops' names"
 
-Options is cli.Cli { sheet as "SHEET" }
+Options is cli.Cli { sheet as "SHEET", names as "NAME" }
 
 fn main() -> u8 {
   options = cli.read<Options>("kiln-lots") catch e { return cli.report(e) }
@@ -33,7 +40,17 @@ fn main() -> u8 {
     return io.report(1, "kiln-lots: line {mistake.line}: {message}")
   }
 
-  io.write_stdout(report(kiln)) catch e { return io.report(3, "kiln-lots: output was lost: {e}") }
+  output = if options.drawn {
+    order = drawn.order_of(kiln, options.names.map(name => name.text())) catch problem {
+      return io.report(2, "kiln-lots: --drawn: {system.unquoted_line(problem.message())}")
+    }
+
+    draw_report(kiln, order)
+  } else {
+    report(kiln)
+  }
+
+  io.write_stdout(output) catch e { return io.report(3, "kiln-lots: output was lost: {e}") }
 
   0
 }

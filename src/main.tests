@@ -1,11 +1,18 @@
 // These tests run the real main on a simulated machine.
 import server/scenarios { CommandResult, run_command }
+import ./samples { protected_village }
 
 const alone = "positions: a\nworkshop: Lan\nneeds: 1\nprefers: a\n"
 const village: [u8] = embed "../examples/village.txt"
 
 fn with_tool(scene: fn()) {
-  files: [(Str, [u8])] = [("alone", alone), ("village", village), ("legacy", [0xe0])]
+  files: [(Str, [u8])] = [
+    ("alone", alone),
+    ("village", village),
+    ("protected", protected_village),
+    ("legacy", [0xe0]),
+  ]
+
   scenarios.run(main, autostart: false, files: files, scene)
 }
 
@@ -55,5 +62,107 @@ test "a wrong command line or a missing file exits with 2" with scenarios {
       == CommandResult { exit_code: 2, stderr: "kiln-lots: absent: no such file or folder\n" }
     expect run_command("").exit_code == 2
     expect run_command("--help").stdout.contains("too tall for:")
+  })
+}
+
+test "--drawn plays out the draw in place of the report" with scenarios {
+  with_tool(() => {
+    expect run_command("protected --drawn LAN hương Bình Tuấn")
+      == CommandResult { stdout: draw_report(sheet.read(protected_village), [0, 2, 1, 3]) }
+  })
+}
+
+test "--drawn works with nobody protected, and spells names as the sheet does" with scenarios {
+  input = """
+    positions: a, b, c, d, e
+
+    workshop: Lan
+    needs: 2
+    prefers: a, b, c, d
+
+    workshop: Bà Tư
+    needs: 3
+    prefers: a, b, c, d
+    protected: no
+
+    workshop: Mai
+    needs: 1
+    prefers:
+    """
+  stdout = """
+    WITH STRAIGHT TURNS
+    Round 1
+      Bà Tư takes a
+      Mai stops with 0 of 1
+      Lan takes b
+    Round 2
+      Bà Tư takes c
+      Lan takes d
+    Round 3
+      Bà Tư stops with 2 of 3
+
+    Position  Workshop
+    a         Bà Tư
+    b         Lan
+    c         Bà Tư
+    d         Lan
+    e         (empty)
+
+    WITH BACK-AND-FORTH TURNS
+    Round 1
+      Bà Tư takes a
+      Mai stops with 0 of 1
+      Lan takes b
+    Round 2
+      Lan takes c
+      Bà Tư takes d
+    Round 3
+      Bà Tư stops with 2 of 3
+
+    Position  Workshop
+    a         Bà Tư
+    b         Lan
+    c         Lan
+    d         Bà Tư
+    e         (empty)
+
+    """
+  with_tool(() => {
+    expect run_command("- --drawn 'bà  tư' Mai Lan", input: input) == CommandResult { stdout }
+  })
+}
+
+test "a workshop's name can begin with a dash" with scenarios {
+  with_tool(() => {
+    input = alone.replace("Lan", "-Lan")
+    expect run_command("- --drawn -Lan", input: input).stdout.contains("  -Lan takes a\n")
+  })
+}
+
+test "a draw that doesn't name each workshop once exits with 2, and prints nothing" with scenarios {
+  (names, message) = each(
+    ("Bình Lan Hương", `"Tuấn" was left out`),
+    ("", `"Lan" was left out`),
+    ("Lan Mai Lan", `the sheet has no workshop called "Mai"`),
+    ("Lan Lan Mai", `"Lan" is named twice`),
+    ("Lan LAN", `"Lan" is named twice, the second time as "LAN"`),
+  )
+  with_tool(() => {
+    expect run_command("protected --drawn {names}")
+      == CommandResult { exit_code: 2, stderr: "kiln-lots: --drawn: {message}\n" }
+  })
+}
+
+test "a mistake in the sheet is reported before one in the draw" with scenarios {
+  with_tool(() => {
+    expect run_command("- --drawn Mai", input: "{alone}protected: maybe\n")
+      == CommandResult { exit_code: 1, stderr: "kiln-lots: line 5: expected \"yes\" or \"no\"\n" }
+  })
+}
+
+test "names without --drawn are a wrong command line, whatever the sheet has" with scenarios {
+  with_tool(() => {
+    refused = run_command(each("alone Lan", "legacy Lan", "alone --drwan Lan"))
+    expect refused.exit_code == 2 and refused.stdout == "" and refused.stderr.contains("--drawn")
   })
 }

@@ -358,3 +358,7 @@ fn name_in(entry: Entry, typed: Str) -> Text {
 }
 
 fn tidied(typed: Str) -> Text { unicode.words(typed).join(" ") }
+
+pub fn is_same_name(a: Str, b: Str) -> Bool {
+  unicode.name_key(tidied(a)) == unicode.name_key(tidied(b))
+}
