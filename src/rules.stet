@@ -1,6 +1,6 @@
 // The rules of choosing, written plainly for claims to use. None of this is ever run.
 
-part proofs/rules
+part proofs/rules, proofs/reach
 
 import ./draft { Turns }
 import ./kiln { Kiln, Position, WorkshopId }
@@ -50,6 +50,10 @@ pub spec fn after_turn(kiln: Kiln, holders: [WorkshopId?], id: WorkshopId) -> [W
 
 // A workshop that still needs a position takes the best one in its ranking that it may.
 pub spec fn choice(kiln: Kiln, holders: [WorkshopId?], id: WorkshopId) -> Position? {
+  claim if result is some(best) {
+    could_use(kiln, holders, id, best) and may_take(kiln, holders, id, best)
+  }
+
   workshop = try kiln.workshops.get(id)
   if share_size(holders, id) >= workshop.need { return none }
   workshop.ranking.first_where(position => may_take(kiln, holders, id, position))
@@ -64,6 +68,8 @@ pub spec fn may_take(kiln: Kiln, holders: [WorkshopId?], id: WorkshopId, positio
 pub spec fn promised(kiln: Kiln) -> Int { most_up_to(kiln, kiln.positions.size) }
 
 pub spec fn most_up_to(kiln: Kiln, limit: Int) -> Int {
+  claim result >= 0
+
   if limit <= 0 { return 0 }
   if can_reach(kiln, empty(kiln), limit) { limit } else { most_up_to(kiln, limit - 1) }
 }
@@ -74,11 +80,11 @@ pub spec data Filling { holders: List<WorkshopId?> }
 pub spec fn can_reach(kiln: Kiln, holders: [WorkshopId?], total: Int) -> Bool {
   opaque
 
-  any filled: Filling {
-    keeps(holders, filled.holders)
-      and is_allowed(kiln, filled.holders)
-      and protected_share(kiln, filled.holders) >= total
-  }
+  any filled: Filling { fills(kiln, holders, filled.holders, total) }
+}
+
+pub spec fn fills(kiln: Kiln, holders: [WorkshopId?], filled: [WorkshopId?], total: Int) -> Bool {
+  keeps(holders, filled) and is_allowed(kiln, filled) and protected_share(kiln, filled) >= total
 }
 
 // Whatever was held earlier is still held, by the same workshop.
@@ -105,6 +111,8 @@ pub spec fn is_protected(kiln: Kiln, id: Int) -> Bool {
 }
 
 pub spec fn protected_share(kiln: Kiln, holders: [WorkshopId?]) -> Int {
+  claim result >= 0
+
   range_list(0, kiln.workshops.size).sum(id => {
     if is_protected(kiln, id) { share_size(holders, id) } else { 0 }
   })
@@ -127,6 +135,86 @@ pub spec fn is_free(holders: [WorkshopId?], position: Int) -> Bool {
 // Nobody in the order would take another position.
 pub spec fn is_settled(kiln: Kiln, holders: [WorkshopId?], order: [WorkshopId]) -> Bool {
   every id in order { after_turn(kiln, holders, id) == holders }
+}
+
+// Some way of handing out the positions gives the protected workshops the promise, and none more.
+pub proof fn promise_is_greatest(kiln: Kiln) {
+  claim can_reach(kiln, empty(kiln), promised(kiln))
+  claim every filled: Filling {
+    if is_allowed(kiln, filled.holders) { protected_share(kiln, filled.holders) <= promised(kiln) }
+  }
+
+  empty_is_allowed(kiln)
+  reached_by(kiln, empty(kiln), empty(kiln), 0)
+  most_is_reached(kiln, kiln.positions.size)
+  prove every filled: Filling {
+    if is_allowed(kiln, filled.holders) { protected_share(kiln, filled.holders) <= promised(kiln) }
+  } by {
+    at_most_promised(kiln, filled.holders)
+  }
+}
+
+// In every order, by both ways, the protected workshops together get exactly the promise.
+pub proof fn promise_is_kept(kiln: Kiln, order: [WorkshopId], turns: Turns) {
+  require has_all_protected(kiln, order)
+  claim protected_share(kiln, outcome(kiln, order, turns)) == promised(kiln)
+
+  spec holders = outcome(kiln, order, turns)
+  rounds_are_sound(kiln, order, turns, kiln.positions.size)
+  each_round_takes_one(kiln, order, turns, kiln.positions.size)
+  at_most_promised(kiln, holders)
+  prove every filled: Filling {
+    if fills(kiln, holders, filled.holders, promised(kiln)) {
+      protected_share(kiln, holders) >= promised(kiln)
+    }
+  } by {
+    nothing_is_owed(kiln, holders, filled.holders, order)
+  }
+}
+
+// The promise never leaves a position empty that a workshop could use, if that workshop goes short.
+pub proof fn nothing_is_wasted(kiln: Kiln, order: [WorkshopId], turns: Turns, id: WorkshopId) {
+  require has_all_protected(kiln, order), order.has(id), id < kiln.workshops.size
+
+  spec holders = outcome(kiln, order, turns)
+  claim share_size(holders, id) >= kiln.workshops[id].need
+    or every position in kiln.workshops[id].ranking { not is_free(holders, position) }
+
+  rounds_are_sound(kiln, order, turns, kiln.positions.size)
+  each_round_takes_one(kiln, order, turns, kiln.positions.size)
+  promise_is_kept(kiln, order, turns)
+  prove every position in kiln.workshops[id].ranking {
+    if could_use(kiln, holders, id, position) { may_take(kiln, holders, id, position) }
+  } by {
+    free_once_kept(kiln, holders, id, position)
+  }
+
+  if choice(kiln, holders, id) is some(best) { prove after_turn(kiln, holders, id)[best] == id }
+}
+
+// With nobody protected, a workshop may take any free position that it could use.
+pub proof fn free_without_protection(
+  kiln: Kiln,
+  holders: [WorkshopId?],
+  id: WorkshopId,
+  position: Int,
+) {
+  require every workshop in kiln.workshops { not workshop.is_protected }
+  require is_allowed(kiln, holders), could_use(kiln, holders, id, position)
+  claim may_take(kiln, holders, id, position)
+
+  promise_is_greatest(kiln)
+  prove every filled: Filling { protected_share(kiln, filled.holders) == 0 }
+  prove promised(kiln) <= 0
+  free_once_kept(kiln, holders, id, position)
+}
+
+// The position is free and in the workshop's ranking, and the workshop still needs one.
+pub spec fn could_use(kiln: Kiln, holders: [WorkshopId?], id: Int, position: Int) -> Bool {
+  is_free(holders, position)
+    and ranks(kiln, id, position)
+    and kiln.workshops.get(id) is some(workshop)
+    and share_size(holders, id) < workshop.need
 }
 
 // If a workshop gets nothing, each position in its ranking went to those who drew earlier lots, or

@@ -2,7 +2,7 @@
 
 part of rules
 
-spec fn free_count(holders: [WorkshopId?]) -> Int { holders.count(holder => holder is none) }
+pub spec fn free_count(holders: [WorkshopId?]) -> Int { holders.count(holder => holder is none) }
 
 // Once nobody would take another position, the rounds that remain change nothing.
 pub proof fn settled_is_final(kiln: Kiln, order: [WorkshopId], turns: Turns, rounds: Int) {
