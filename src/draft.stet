@@ -1,7 +1,7 @@
 // Who gets which position, once the lots have fixed the choosing order.
 
 import ./kiln { Kiln, Position, Workshop, WorkshopId }
-import ./promise { Promise }
+import ./promise { Promise, forbids_as_ruled, still_follows }
 import ./rules
 
 pub table Turns  | label: Str {
@@ -51,6 +51,10 @@ pub spec fn Allotment.is_taken(self, position: Position) -> Bool {
 pub type Draft { pub readonly allotment: Allotment, promise: Promise?, passed: List<Size> }
 
 pub fn Draft.new(kiln: Kiln, promise: Promise) -> Draft {
+  proved require promise.follows(kiln, rules.empty(kiln))
+  claim result.is_under_way(kiln) and result.allotment.holders == rules.empty(kiln)
+
+  proof rules.empty_is_allowed(kiln)
   Draft {
     allotment: Allotment.new(kiln),
     // A promise of nothing can't be broken, and it's faster not to follow it.
@@ -69,17 +73,42 @@ pub inline fn Draft.take_turn(edit self, kiln: Kiln, id: WorkshopId) -> Position
   claim result == rules.choice(kiln, old @allotment.holders, id)
   claim @allotment.holders == rules.after_turn(kiln, old @allotment.holders, id)
 
+  // It has searched further down its ranking, unless it had already finished choosing.
+  claim @passed == (old @passed).with_item_at(id, @passed[id])
+  claim if (old self).is_choosing(kiln, id) {
+    @passed[id] > (old @passed)[id]
+  } else {
+    @passed[id] == (old @passed)[id] and result is none
+  }
+
+  spec before = @allotment.holders
   workshop = kiln.workshops[id]
   if @allotment.given[id] >= workshop.need { return none }
 
   for rank in @passed[id]..workshop.ranking.size {
-    position = workshop.ranking[rank]
-    if @allotment.holders[position] is not none { continue }
-    if edit @promise is some(promise) {
-      if promise.forbids(id, position) { continue }
-      promise.record(id, position)
+    invariant identical(self, old self)
+    invariant every better in workshop.ranking[..rank] {
+      better < before.size and not rules.may_take(kiln, before, id, better)
     }
 
+    position = workshop.ranking[rank]
+    if @allotment.holders[position] is not none { continue }
+
+    prove rules.could_use(kiln, before, id, position)
+    if edit @promise is some(promise) {
+      spec earlier = promise
+      proof forbids_as_ruled(promise, kiln, before, id, position)
+      if promise.forbids(id, position) { continue }
+      promise.record(id, position)
+      proof still_follows(earlier, promise, kiln, before, id, position)
+    } else {
+      proof rules.free_once_kept(kiln, before, id, position)
+    }
+
+    prove rules.may_take(kiln, before, id, position)
+    prove rules.choice(kiln, before, id) == position
+    proof rules.taking_adds_one(kiln, before, id, position)
+    proof still_passed(kiln, before, @passed, id, rank)
     @allotment.give(position, id)
     @passed[id] = rank + 1
     return position
@@ -91,6 +120,7 @@ pub inline fn Draft.take_turn(edit self, kiln: Kiln, id: WorkshopId) -> Position
 
 // Plays rounds of turns, one position to a turn, until nobody can take any more.
 pub fn allot(kiln: Kiln, promise: Promise, order: [WorkshopId], turns: Turns) -> Allotment {
+  proved require promise.follows(kiln, rules.empty(kiln))
   claim result.holders.size == kiln.positions.size and result.given.size == kiln.workshops.size
 
   // The turns go in the order that the rules give, and the choosing comes to an end.
@@ -142,7 +172,18 @@ pub fn allot(kiln: Kiln, promise: Promise, order: [WorkshopId], turns: Turns) ->
     turns.start_next_round(edit choosers)
   }
 
+  spec holders = draft.allotment.holders
+  prove every id in order { rules.choice(kiln, holders, id) is none }
   proof rules.settled_is_final(kiln, order, turns, rounds)
+  prove every id in order {
+    if rules.has_all_protected(kiln, order) {
+      rules.share_size(holders, id) >= kiln.workshops[id].need
+        or every position in kiln.workshops[id].ranking { not rules.is_free(holders, position) }
+    }
+  } by {
+    rules.nothing_is_wasted(kiln, order, turns, id)
+  }
+
   draft.allotment
 }
 
@@ -152,13 +193,49 @@ fn Draft.is_choosing(self, kiln: Kiln, id: WorkshopId) -> Bool {
 
 // What holds between any two turns.
 pub spec fn Draft.is_under_way(self, kiln: Kiln) -> Bool {
-  @allotment.holders.size == kiln.positions.size
+  rules.is_allowed(kiln, @allotment.holders)
     and @allotment.given.size == kiln.workshops.size
-    and @passed.size == kiln.workshops.size
-    and rules.is_allowed(kiln, @allotment.holders)
-    and every id, workshop in kiln.workshops {
-      @passed[id] <= workshop.ranking.size and every position in workshop.ranking[..@passed[id]] {
-        not rules.may_take(kiln, @allotment.holders, id, position)
-      }
+    and are_passed(kiln, @allotment.holders, @passed)
+    and if @promise is some(promise) {
+      promise.follows(kiln, @allotment.holders)
+    } else {
+      rules.promised(kiln) == 0
     }
+}
+
+spec fn are_passed(kiln: Kiln, holders: [WorkshopId?], passed: [Size]) -> Bool {
+  passed.size == kiln.workshops.size and every id, workshop in kiln.workshops {
+    passed[id] <= workshop.ranking.size and every position in workshop.ranking[..passed[id]] {
+      position < holders.size and not rules.may_take(kiln, holders, id, position)
+    }
+  }
+}
+
+// After a workshop takes the position at `rank`, nobody needs to look back at what it has passed.
+proof fn still_passed(
+  kiln: Kiln,
+  holders: [WorkshopId?],
+  passed: [Size],
+  id: WorkshopId,
+  rank: Size,
+) {
+  require are_passed(kiln, holders, passed), id < kiln.workshops.size
+
+  spec ranking = kiln.workshops[id].ranking
+
+  require rank < ranking.size, rules.is_free(holders, ranking[rank])
+  require every better in ranking[..rank] {
+    better < holders.size and not rules.may_take(kiln, holders, id, better)
+  }
+
+  spec next = holders.with_item_at(ranking[rank], id)
+  claim are_passed(kiln, next, passed.with_item_at(id, rank + 1))
+
+  prove every other: WorkshopId, position: Position {
+    if rules.may_take(kiln, next, other, position) {
+      rules.may_take(kiln, holders, other, position)
+    }
+  } by {
+    rules.stays_out_of_reach(kiln, holders, next, other, position)
+  }
 }

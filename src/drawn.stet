@@ -1,6 +1,7 @@
 // Reads the order in which the lots really fell, from the workshops' names.
 
 import ./kiln { Kiln, WorkshopId }
+import ./lots
 import ./sheet { is_same_name }
 
 pub type Problem = unknown(Text) | repeated(typed: Text, declared: Text) | left_out(Text)
@@ -16,8 +17,24 @@ pub fn Problem.message(self) -> Text {
 
 // Each workshop has to be named exactly once, first lot first.
 pub fn order_of(kiln: Kiln, names: [Text]) -> List<WorkshopId> {
+  // It's one of the orders that the report counts, and each lot goes to the workshop that was
+  // named.
+  claim if succeeds { lots.is_order(result, kiln.workshops.size) }
+  claim if succeeds {
+    result.size == names.size
+      and every place, id in result { is_same_name(kiln.workshops[id].name, names[place]) }
+  }
+
   var order = List<WorkshopId>()
-  for typed in names {
+  for done, typed in names {
+    invariant order.size == done and every place, drawn in order {
+      drawn < kiln.workshops.size and is_same_name(kiln.workshops[drawn].name, names[place])
+    }
+
+    invariant every place in 0..order.size {
+      every earlier in 0..place { order[earlier] != order[place] }
+    }
+
     id = kiln.workshops.find_where(workshop => is_same_name(workshop.name, typed))
       else fail Problem.unknown(typed)
     if order.has(id) { fail Problem.repeated(typed, kiln.workshops[id].name) }
@@ -28,5 +45,7 @@ pub fn order_of(kiln: Kiln, names: [Text]) -> List<WorkshopId> {
     if not order.has(id) { fail Problem.left_out(workshop.name) }
   }
 
+  proof pigeonhole_in_range(order, id => id, 0, kiln.workshops.size)
+  proof pigeonhole(range_list(0, kiln.workshops.size), id => id, order.map(id => Int(id)))
   order
 }

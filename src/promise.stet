@@ -9,8 +9,12 @@
 // A ceiling only changes when a workshop outside the group takes a position that a member ranks.
 // It then falls by one. So a position that's once forbidden to a workshop stays forbidden.
 
+part proofs/promise
+
+import ./hall { allowance, are_protected, ceiling, is_opening, openings, has_room, wants }
 import ./group { Group, nobody }
 import ./kiln { Kiln, Position, WorkshopId, max_workshops }
+import ./rules
 
 // The promise, as it stands at one point in the choosing.
 pub type Promise {
@@ -21,30 +25,127 @@ pub type Promise {
   // For each workshop, the members of all groups that it isn't in and that have nothing to spare.
   yields_to: [Group; max_workshops],
 }
+  claim @spare.size == @groups.size and every left in @spare { left >= 0 }
+  claim are_yielding(@yields_to, @groups, @spare, @groups.size)
+
+// Everyone yields to just the members of those among the first `count` groups that it's outside of,
+// and that have nothing to spare.
+spec fn are_yielding(
+  yields_to: [Group; max_workshops],
+  groups: [Group],
+  spare: [Int],
+  count: Int,
+) -> Bool {
+  count <= groups.size and groups.size == spare.size and every id in 0..max_workshops {
+    every member in 0..max_workshops {
+      yields_to[id].includes(member) == any at in 0..count {
+        spare[at] == 0 and groups[at].includes(member) and not groups[at].includes(id)
+      }
+    }
+  }
+}
+
+// The promise is that of this kiln, and has been told of just the choices that led to `holders`.
+pub spec fn Promise.follows(self, kiln: Kiln, holders: [WorkshopId?]) -> Bool {
+  opaque
+
+  claim if result { @positions == rules.promised(kiln) }
+
+  @positions == rules.promised(kiln)
+    and lists_wants(@wanted_by, kiln)
+    and every group: Group { @groups.has(group) == are_protected(kiln, group) }
+    and every at, group in @groups { @spare.get(at) == ceiling(kiln, holders, group) - @positions }
+}
+
+spec fn lists_wants(wanted_by: [Group], kiln: Kiln) -> Bool {
+  wanted_by.size == kiln.positions.size and every position, wanting in wanted_by {
+    every id in 0..max_workshops {
+      wanting.includes(id) == (rules.is_protected(kiln, id) and rules.ranks(kiln, id, position))
+    }
+  }
+}
 
 pub fn Promise.new(kiln: Kiln) -> Promise {
-  var protected = nobody, wanted_by = List.filled(kiln.positions.size, nobody)
-  for id, workshop in kiln.workshops {
-    if not workshop.is_protected { continue }
-    protected = protected.plus(id)
-    for position in workshop.ranking { wanted_by[position] = wanted_by[position].plus(id) }
-  }
+  // It's the greatest number of positions that the protected workshops could hold together.
+  claim result.positions == rules.promised(kiln)
+  claim result.follows(kiln, rules.empty(kiln))
 
-  groups = protected.subgroups()
+  wanted_by = wants_in(kiln)
+  groups = protected_in(kiln).subgroups()
+  prove every group: Group { groups.has(group) == are_protected(kiln, group) }
   ceilings = groups.map(group => opening_ceiling(kiln, wanted_by, group))
+  prove every at, group in groups { ceilings[at] == ceiling(kiln, rules.empty(kiln), group) }
   positions = ceilings.min() else panic("the empty group has a ceiling")
-  spare = ceilings.map(ceiling => ceiling - positions)
+  proof lowest_is_promised(kiln, groups, ceilings, positions)
+  spare = ceilings.map(height => height - positions)
   var yields_to = [nobody; max_workshops]
   for at, group in groups {
+    invariant are_yielding(yields_to, groups, spare, at)
+
     if spare[at] == 0 { make_way(edit yields_to, group) }
   }
 
   Promise { positions, wanted_by, groups, spare, yields_to }
 }
 
-fn opening_ceiling(kiln: Kiln, wanted_by: [Group], group: Group) -> Int {
-  var total = wanted_by.count(wanting => group.overlaps(wanting))
+fn protected_in(kiln: Kiln) -> Group {
+  claim every id in 0..max_workshops { result.includes(id) == rules.is_protected(kiln, id) }
+
+  var protected = nobody
   for id, workshop in kiln.workshops {
+    invariant every other in 0..max_workshops {
+      protected.includes(other) == (other < id and rules.is_protected(kiln, other))
+    }
+
+    if workshop.is_protected { protected = protected.plus(id) }
+  }
+
+  protected
+}
+
+fn wants_in(kiln: Kiln) -> List<Group> {
+  claim lists_wants(result, kiln)
+
+  var wanted_by = List.filled(kiln.positions.size, nobody)
+  for id, workshop in kiln.workshops {
+    invariant wanted_by.size == kiln.positions.size and every at, wanting in wanted_by {
+      every other in 0..max_workshops {
+        wanting.includes(other)
+          == (other < id and rules.is_protected(kiln, other) and rules.ranks(kiln, other, at))
+      }
+    }
+
+    if not workshop.is_protected { continue }
+
+    spec before = wanted_by
+    for rank, position in workshop.ranking {
+      invariant wanted_by.size == before.size and every at, wanting in wanted_by {
+        every other in 0..max_workshops {
+          wanting.includes(other)
+            == (before[at].includes(other) or (other == id and workshop.ranking[..rank].has(at)))
+        }
+      }
+
+      wanted_by[position] = wanted_by[position].plus(id)
+    }
+  }
+
+  wanted_by
+}
+
+fn opening_ceiling(kiln: Kiln, wanted_by: [Group], group: Group) -> Int {
+  claim if lists_wants(wanted_by, kiln) and are_protected(kiln, group) {
+    result == ceiling(kiln, rules.empty(kiln), group)
+  }
+
+  proof rules.empty_is_allowed(kiln)
+  proof opening_count(kiln, wanted_by, group)
+  var total = wanted_by.count(wanting => group.overlaps(wanting))
+  spec wanted = total
+  for id, workshop in kiln.workshops {
+    invariant total
+      == wanted + range_list(0, id).sum(other => allowance(kiln, rules.empty(kiln), group, other))
+
     // A need may be far more than the kiln holds.
     if workshop.is_protected and not group.has(id) {
       total += min(workshop.need, kiln.positions.size)
@@ -56,21 +157,57 @@ fn opening_ceiling(kiln: Kiln, wanted_by: [Group], group: Group) -> Int {
 
 // Whether the promise would be broken if the workshop took this free position from its ranking.
 pub fn Promise.forbids(self, id: WorkshopId, position: Position) -> Bool {
+  claim result == @is_against(id, position)
+
   @yields_to[id].overlaps(@wanted_by[position])
+}
+
+pub spec fn Promise.is_against(self, id: WorkshopId, position: Position) -> Bool {
+  any at, group in @groups { @spare.get(at) == 0 and @costs(group, id, position) }
+}
+
+// The group's ceiling would fall if the workshop took the position.
+spec fn Promise.costs(self, group: Group, id: WorkshopId, position: Position) -> Bool {
+  @wanted_by.get(position) is some(wanting) and group.overlaps(wanting) and not group.includes(id)
 }
 
 // Takes account of a choice that wasn't forbidden.
 pub fn Promise.record(edit self, id: WorkshopId, position: Position) {
+  proved require not @is_against(id, position)
+  claim @comes_after(old self, id, position)
+
   wanting = @wanted_by[position]
   for at, group in @groups {
+    invariant @spare.size == @groups.size and every other, left in @spare {
+      left
+        == (old @spare)[other] - Int(other < at and (old self).costs(@groups[other], id, position))
+    }
+
+    invariant every left in @spare { left >= 0 }
+    invariant are_yielding(@yields_to, @groups, @spare, @groups.size)
+
     if group.has(id) or not group.overlaps(wanting) { continue }
     @spare[at] -= 1
     if @spare[at] == 0 { make_way(edit @yields_to, group) }
   }
 }
 
+pub spec fn Promise.comes_after(self, before: Promise, id: WorkshopId, position: Position) -> Bool {
+  @positions == before.positions
+    and @wanted_by == before.wanted_by
+    and @groups == before.groups
+    and every at, group in @groups {
+      @spare[at] == before.spare[at] - Int(before.costs(group, id, position))
+    }
+}
+
 // The group has nothing to spare, so everyone else has to leave it the positions that it ranks.
 fn make_way(edit yields_to: [Group; max_workshops], group: Group) {
+  claim every id in 0..max_workshops {
+    yields_to[id]
+      == if group.includes(id) { (old yields_to)[id] } else { (old yields_to)[id].union(group) }
+  }
+
   for id in 0..max_workshops {
     if not group.has(id) { yields_to[id] = yields_to[id].union(group) }
   }
