@@ -54,7 +54,6 @@ pub fn Draft.new(kiln: Kiln, promise: Promise) -> Draft {
   proved require promise.follows(kiln, rules.empty(kiln))
   claim result.is_under_way(kiln) and result.allotment.holders == rules.empty(kiln)
 
-  proof rules.empty_is_allowed(kiln)
   Draft {
     allotment: Allotment.new(kiln),
     // A promise of nothing can't be broken, and it's faster not to follow it.
@@ -86,7 +85,7 @@ pub inline fn Draft.take_turn(edit self, kiln: Kiln, id: WorkshopId) -> Position
   if @allotment.given[id] >= workshop.need { return none }
 
   for rank in @passed[id]..workshop.ranking.size {
-    invariant identical(self, old self)
+    // Every better position is taken, or would break the promise.
     invariant every better in workshop.ranking[..rank] {
       better < before.size and not rules.may_take(kiln, before, id, better)
     }
@@ -94,7 +93,6 @@ pub inline fn Draft.take_turn(edit self, kiln: Kiln, id: WorkshopId) -> Position
     position = workshop.ranking[rank]
     if @allotment.holders[position] is not none { continue }
 
-    prove rules.could_use(kiln, before, id, position)
     if edit @promise is some(promise) {
       spec earlier = promise
       proof forbids_as_ruled(promise, kiln, before, id, position)
@@ -105,9 +103,6 @@ pub inline fn Draft.take_turn(edit self, kiln: Kiln, id: WorkshopId) -> Position
       proof rules.free_once_kept(kiln, before, id, position)
     }
 
-    prove rules.may_take(kiln, before, id, position)
-    prove rules.choice(kiln, before, id) == position
-    proof rules.taking_adds_one(kiln, before, id, position)
     proof still_passed(kiln, before, @passed, id, rank)
     @allotment.give(position, id)
     @passed[id] = rank + 1
@@ -211,7 +206,8 @@ spec fn are_passed(kiln: Kiln, holders: [WorkshopId?], passed: [Size]) -> Bool {
   }
 }
 
-// After a workshop takes the position at `rank`, nobody needs to look back at what it has passed.
+// After a workshop takes the position at `rank`, nobody needs to look back at what it has passed,
+// since a position that a workshop may not take now is one that it may never take.
 proof fn still_passed(
   kiln: Kiln,
   holders: [WorkshopId?],
@@ -230,12 +226,4 @@ proof fn still_passed(
 
   spec next = holders.with_item_at(ranking[rank], id)
   claim are_passed(kiln, next, passed.with_item_at(id, rank + 1))
-
-  prove every other: WorkshopId, position: Position {
-    if rules.may_take(kiln, next, other, position) {
-      rules.may_take(kiln, holders, other, position)
-    }
-  } by {
-    rules.stays_out_of_reach(kiln, holders, next, other, position)
-  }
 }

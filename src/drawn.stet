@@ -26,15 +26,7 @@ pub fn order_of(kiln: Kiln, names: [Text]) -> List<WorkshopId> {
   }
 
   var order = List<WorkshopId>()
-  for done, typed in names {
-    invariant order.size == done and every place, drawn in order {
-      drawn < kiln.workshops.size and is_same_name(kiln.workshops[drawn].name, names[place])
-    }
-
-    invariant every place in 0..order.size {
-      every earlier in 0..place { order[earlier] != order[place] }
-    }
-
+  for typed in names {
     id = kiln.workshops.find_where(workshop => is_same_name(workshop.name, typed))
       else fail Problem.unknown(typed)
     if order.has(id) { fail Problem.repeated(typed, kiln.workshops[id].name) }

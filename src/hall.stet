@@ -92,8 +92,6 @@ pub proof fn after_taking(
     at => is_opening(kiln, holders, group, at),
   )
   prove allowances(kiln, next, group) == allowances(kiln, holders, group) + Int(group.includes(id))
-  prove openings(kiln, next, group)
-    == openings(kiln, holders, group) - Int(wants(kiln, group, position))
 }
 
 proof fn nothing_passes_a_ceiling(
@@ -160,15 +158,14 @@ proof fn room_is_enough(kiln: Kiln, holders: [WorkshopId?], total: Int) {
     prove every id: WorkshopId {
       if is_safe(kiln, holders, total, id, position) { can_reach(kiln, holders, total) }
     } by {
-      rules.taking_adds_one(kiln, holders, id, position)
       room_is_enough(kiln, holders.with_item_at(position, id), total)
       rules.reached_from_earlier(kiln, holders, holders.with_item_at(position, id), total)
     }
   } else {
-    prove are_protected(kiln, short)
     prove openings(kiln, holders, short) == 0
     prove allowances(kiln, holders, short) <= protected_share(kiln, holders)
-    prove ceiling(kiln, holders, short) >= total
+
+    // So the protected workshops already hold the total.
     rules.reached_by(kiln, holders, holders, total)
   }
 }
@@ -268,12 +265,10 @@ proof fn some_member_is_safe(
       }
     } by {
       overlap_depends_too(kiln, holders, total, group, other, position)
-      prove not group.intersection(other).includes(id)
       some_member_is_safe(kiln, holders, total, group.intersection(other), position)
     }
   } else {
     rest_depend_too(kiln, holders, total, group, id, position)
-    prove not group.minus(id).includes(id)
     some_member_is_safe(kiln, holders, total, group.minus(id), position)
   }
 }

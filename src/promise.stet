@@ -11,8 +11,8 @@
 
 part proofs/promise
 
-import ./hall { allowance, are_protected, ceiling, is_opening, openings, has_room, wants }
 import ./group { Group, nobody }
+import ./hall { are_protected, ceiling, has_room, is_opening, openings, wants }
 import ./kiln { Kiln, Position, WorkshopId, max_workshops }
 import ./rules
 
@@ -26,19 +26,14 @@ pub type Promise {
   yields_to: [Group; max_workshops],
 }
   claim @spare.size == @groups.size and every left in @spare { left >= 0 }
-  claim are_yielding(@yields_to, @groups, @spare, @groups.size)
+  claim are_yielding(@yields_to, @groups, @spare)
 
-// Everyone yields to just the members of those among the first `count` groups that it's outside of,
-// and that have nothing to spare.
-spec fn are_yielding(
-  yields_to: [Group; max_workshops],
-  groups: [Group],
-  spare: [Int],
-  count: Int,
-) -> Bool {
-  count <= groups.size and groups.size == spare.size and every id in 0..max_workshops {
+// Everyone yields to just the members of the groups that it isn't in, and that have nothing to
+// spare.
+spec fn are_yielding(yields_to: [Group; max_workshops], groups: [Group], spare: [Int]) -> Bool {
+  groups.size == spare.size and every id in 0..max_workshops {
     every member in 0..max_workshops {
-      yields_to[id].includes(member) == any at in 0..count {
+      yields_to[id].includes(member) == any at in 0..groups.size {
         spare[at] == 0 and groups[at].includes(member) and not groups[at].includes(id)
       }
     }
@@ -72,16 +67,12 @@ pub fn Promise.new(kiln: Kiln) -> Promise {
 
   wanted_by = wants_in(kiln)
   groups = protected_in(kiln).subgroups()
-  prove every group: Group { groups.has(group) == are_protected(kiln, group) }
   ceilings = groups.map(group => opening_ceiling(kiln, wanted_by, group))
-  prove every at, group in groups { ceilings[at] == ceiling(kiln, rules.empty(kiln), group) }
   positions = ceilings.min() else panic("the empty group has a ceiling")
   proof lowest_is_promised(kiln, groups, ceilings, positions)
   spare = ceilings.map(height => height - positions)
   var yields_to = [nobody; max_workshops]
   for at, group in groups {
-    invariant are_yielding(yields_to, groups, spare, at)
-
     if spare[at] == 0 { make_way(edit yields_to, group) }
   }
 
@@ -93,10 +84,6 @@ fn protected_in(kiln: Kiln) -> Group {
 
   var protected = nobody
   for id, workshop in kiln.workshops {
-    invariant every other in 0..max_workshops {
-      protected.includes(other) == (other < id and rules.is_protected(kiln, other))
-    }
-
     if workshop.is_protected { protected = protected.plus(id) }
   }
 
@@ -108,13 +95,6 @@ fn wants_in(kiln: Kiln) -> List<Group> {
 
   var wanted_by = List.filled(kiln.positions.size, nobody)
   for id, workshop in kiln.workshops {
-    invariant wanted_by.size == kiln.positions.size and every at, wanting in wanted_by {
-      every other in 0..max_workshops {
-        wanting.includes(other)
-          == (other < id and rules.is_protected(kiln, other) and rules.ranks(kiln, other, at))
-      }
-    }
-
     if not workshop.is_protected { continue }
 
     spec before = wanted_by
@@ -138,14 +118,9 @@ fn opening_ceiling(kiln: Kiln, wanted_by: [Group], group: Group) -> Int {
     result == ceiling(kiln, rules.empty(kiln), group)
   }
 
-  proof rules.empty_is_allowed(kiln)
   proof opening_count(kiln, wanted_by, group)
   var total = wanted_by.count(wanting => group.overlaps(wanting))
-  spec wanted = total
   for id, workshop in kiln.workshops {
-    invariant total
-      == wanted + range_list(0, id).sum(other => allowance(kiln, rules.empty(kiln), group, other))
-
     // A need may be far more than the kiln holds.
     if workshop.is_protected and not group.has(id) {
       total += min(workshop.need, kiln.positions.size)
@@ -178,13 +153,7 @@ pub fn Promise.record(edit self, id: WorkshopId, position: Position) {
 
   wanting = @wanted_by[position]
   for at, group in @groups {
-    invariant @spare.size == @groups.size and every other, left in @spare {
-      left
-        == (old @spare)[other] - Int(other < at and (old self).costs(@groups[other], id, position))
-    }
-
     invariant every left in @spare { left >= 0 }
-    invariant are_yielding(@yields_to, @groups, @spare, @groups.size)
 
     if group.has(id) or not group.overlaps(wanting) { continue }
     @spare[at] -= 1

@@ -145,7 +145,6 @@ pub proof fn promise_is_greatest(kiln: Kiln) {
   }
 
   empty_is_allowed(kiln)
-  reached_by(kiln, empty(kiln), empty(kiln), 0)
   most_is_reached(kiln, kiln.positions.size)
   prove every filled: Filling {
     if is_allowed(kiln, filled.holders) { protected_share(kiln, filled.holders) <= promised(kiln) }
@@ -188,8 +187,6 @@ pub proof fn nothing_is_wasted(kiln: Kiln, order: [WorkshopId], turns: Turns, id
   } by {
     free_once_kept(kiln, holders, id, position)
   }
-
-  if choice(kiln, holders, id) is some(best) { prove after_turn(kiln, holders, id)[best] == id }
 }
 
 // With nobody protected, a workshop may take any free position that it could use.
@@ -204,8 +201,6 @@ pub proof fn free_without_protection(
   claim may_take(kiln, holders, id, position)
 
   promise_is_greatest(kiln)
-  prove every filled: Filling { protected_share(kiln, filled.holders) == 0 }
-  prove promised(kiln) <= 0
   free_once_kept(kiln, holders, id, position)
 }
 

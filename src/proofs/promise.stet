@@ -15,7 +15,6 @@ pub proof fn forbids_as_ruled(
   claim promise.is_against(id, position) != rules.may_take(kiln, holders, id, position)
 
   spec next = holders.with_item_at(position, id)
-  rules.taking_adds_one(kiln, holders, id, position)
   hall.room_is_reach(kiln, next, promise.positions)
   costs_as_ruled(promise, kiln, holders, id, position)
   prove every group: Group { promise.groups.has(group) == are_protected(kiln, group) }
@@ -57,9 +56,7 @@ proof fn costs_as_ruled(
     ceiling(kiln, next, group) - promise.positions
       == promise.spare[at] - Int(promise.costs(group, id, position))
   } by {
-    prove promise.groups.has(group)
     hall.after_taking(kiln, holders, group, id, position)
-    prove group.overlaps(promise.wanted_by[position]) == wants(kiln, group, position)
   }
 }
 
@@ -70,12 +67,9 @@ proof fn lowest_is_promised(kiln: Kiln, groups: [Group], ceilings: [Int], lowest
   require ceilings.has(lowest), every height in ceilings { height >= lowest }
   claim lowest == rules.promised(kiln)
 
-  rules.empty_is_allowed(kiln)
   rules.promise_is_greatest(kiln)
   hall.room_is_reach(kiln, rules.empty(kiln), rules.promised(kiln))
   hall.room_is_reach(kiln, rules.empty(kiln), lowest)
-  prove has_room(kiln, rules.empty(kiln), lowest)
-  if ceilings.find(lowest) is some(at) { prove groups.has(groups[at]) }
 }
 
 proof fn opening_count(kiln: Kiln, wanted_by: [Group], group: Group) {

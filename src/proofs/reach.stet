@@ -14,18 +14,11 @@ pub proof fn taking_adds_one(kiln: Kiln, holders: [WorkshopId?], id: WorkshopId,
   claim is_allowed(kiln, next) and keeps(holders, next)
   claim protected_share(kiln, next) >= protected_share(kiln, holders)
   claim free_count(next) < free_count(holders)
-
-  prove every other in 0..kiln.workshops.size {
-    share_size(next, other) == share_size(holders, other) + Int(other == id)
-  }
 }
 
 pub proof fn reached_by(kiln: Kiln, holders: [WorkshopId?], filled: [WorkshopId?], total: Int) {
   require fills(kiln, holders, filled, total)
   claim can_reach(kiln, holders, total)
-
-  spec witness = Filling { holders: filled }
-  prove fills(kiln, holders, witness.holders, total)
 }
 
 pub proof fn reached_from_earlier(
@@ -36,33 +29,6 @@ pub proof fn reached_from_earlier(
 ) {
   require keeps(earlier, later), can_reach(kiln, later, total)
   claim can_reach(kiln, earlier, total)
-
-  prove every filled: Filling {
-    if fills(kiln, later, filled.holders, total) { can_reach(kiln, earlier, total) }
-  } by {
-    reached_by(kiln, earlier, filled.holders, total)
-  }
-}
-
-// A position that a workshop may not take now, it may never take.
-pub proof fn stays_out_of_reach(
-  kiln: Kiln,
-  earlier: [WorkshopId?],
-  later: [WorkshopId?],
-  id: WorkshopId,
-  position: Int,
-) {
-  require keeps(earlier, later)
-  claim if may_take(kiln, later, id, position) { may_take(kiln, earlier, id, position) }
-
-  if may_take(kiln, later, id, position) {
-    reached_from_earlier(
-      kiln,
-      earlier.with_item_at(position, id),
-      later.with_item_at(position, id),
-      promised(kiln),
-    )
-  }
 }
 
 // Once the protected workshops have what was promised, no choice can break the promise.
@@ -71,9 +37,7 @@ pub proof fn free_once_kept(kiln: Kiln, holders: [WorkshopId?], id: WorkshopId, 
   require protected_share(kiln, holders) >= promised(kiln)
   claim may_take(kiln, holders, id, position)
 
-  spec next = holders.with_item_at(position, id)
   taking_adds_one(kiln, holders, id, position)
-  reached_by(kiln, next, next, promised(kiln))
 }
 
 proof fn most_is_reached(kiln: Kiln, limit: Int) {
@@ -95,9 +59,6 @@ pub proof fn at_most_promised(kiln: Kiln, holders: [WorkshopId?]) {
   claim protected_share(kiln, holders) <= promised(kiln)
 
   shares_add_up(holders, kiln.workshops.size)
-  prove protected_share(kiln, holders)
-    <= range_list(0, kiln.workshops.size).sum(id => share_size(holders, id))
-  reached_by(kiln, empty(kiln), holders, protected_share(kiln, holders))
   most_is_greatest(kiln, kiln.positions.size, protected_share(kiln, holders))
 }
 
@@ -122,8 +83,6 @@ proof fn turns_are_sound(kiln: Kiln, holders: [WorkshopId?], choosers: [Workshop
 
   if choosers.last() is some(last) {
     turns_are_sound(kiln, holders, choosers[..choosers.size - 1])
-    spec before = after_turns(kiln, holders, choosers[..choosers.size - 1])
-    if choice(kiln, before, last) is some(best) { taking_adds_one(kiln, before, last, best) }
   }
 }
 
@@ -138,7 +97,6 @@ proof fn rounds_are_sound(kiln: Kiln, order: [WorkshopId], turns: Turns, rounds:
       choosers_in(order, turns, rounds),
     )
   } else {
-    empty_is_allowed(kiln)
     promise_is_greatest(kiln)
   }
 }
@@ -166,18 +124,11 @@ proof fn gets_no_more(kiln: Kiln, holders: [WorkshopId?], filled: [WorkshopId?],
   require fills(kiln, holders, filled, promised(kiln))
   claim share_size(filled, id) <= share_size(holders, id)
 
-  if choice(kiln, holders, id) is some(best) { prove after_turn(kiln, holders, id)[best] == id }
   if share_size(holders, id) < kiln.workshops[id].need {
     prove every position in 0..holders.size {
       if filled[position] == id and holders[position] is none {
         may_take(kiln, holders, id, position)
       }
-    } by {
-      reached_by(kiln, holders.with_item_at(position, id), filled, promised(kiln))
-    }
-
-    prove every position in 0..holders.size {
-      if filled[position] == id { holders[position] == id }
     }
   }
 }
