@@ -1,6 +1,7 @@
 // Who gets which position, once the lots have fixed the choosing order.
 
 import ./kiln { Kiln, Position, Workshop, WorkshopId }
+import ./lots
 import ./promise { Promise, forbids_as_ruled, still_follows }
 import ./rules
 
@@ -127,6 +128,13 @@ pub fn allot(kiln: Kiln, promise: Promise, order: [WorkshopId], turns: Turns) ->
     if holder is some(id) {
       kiln.workshops[id].ranking.has(position) and not kiln.workshops[id].too_tall_for.has(position)
     }
+  }
+
+  // In any order that the lots can give, the protected workshops together get exactly the promise.
+  claim if lots.is_order(order, kiln.workshops.size) {
+    rules.protected_share(kiln, result.holders) == promise.positions
+  } by {
+    rules.promise_is_kept(kiln, order, turns)
   }
 
   // Nobody gets more than they need.
