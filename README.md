@@ -8,6 +8,9 @@ turns (1 2 3, 3 2 1). It prints:
 - who gets each position, and how often it stays empty
 - any grounds for envying a neighbor
 - which way of taking turns is better for each workshop
+- if any workshop is protected, what that does to everyone's risk of going short
+
+On the day of the draw, it plays out the order that was really drawn.
 
 ## Running it
 
@@ -28,7 +31,8 @@ That prints, among the rest:
 
 Give `-` as the file to read standard input. The exit code is 1 for a mistake in the sheet, 2 for a
 wrong command line or a file that can't be read, and 3 if the output can't be written. Eight
-workshops take about a quarter of a second with 60 positions, and three seconds with 1,000.
+workshops take about a quarter of a second with 60 positions, and three seconds with 1,000. If all
+eight are protected, that's about two and a half seconds with 60, and forty with 1,000.
 
 ## The sheet
 
@@ -41,14 +45,64 @@ A UTF-8 text file lists the kiln's positions, and then one to eight workshops.
     needs: 2
     prefers: Giữa, Cửa lò
     too tall for: Nóc lò
+    protected: yes
 
     workshop: Bình
     needs: 1
     prefers: Giữa, Nóc lò, Cửa lò
 
 `prefers` goes from best to worst, and **a workshop never takes a position that it didn't list**.
-`too tall for` is optional, and overrules `prefers`. In names, case and extra spaces don't matter,
-but accents do.
+`too tall for` is optional, and overrules `prefers`. `protected` is `yes` or `no`, and no line means
+no. In names, case and extra spaces don't matter, but accents do, and so does the letter that
+they're on: **"Hòa" and "Hoà" are different names**.
+
+## Protecting workshops
+
+Tall pots fit few positions, and neighbors who could go anywhere may take those first. So the
+village can agree to protect some workshops. The *promise* is the greatest number of positions that
+they could hold together, each taking only from its own ranking and no more than it needs. On its
+turn every workshop, protected or not, takes the best free position in its ranking after which the
+promise can still be kept. If there's none it takes nothing, so even the first lot may get nothing.
+
+**A protected workshop with a short list can be promised those very positions, so the village should
+agree to its list too.** If it lists only the best shelf, it can be sure of that shelf, whatever the
+lots say. And the promise is to the protected workshops together, so where there isn't room for them
+all, one of them can still go short.
+
+With Bình and Tuấn protected in the example, the report ends:
+
+    WHAT PROTECTION CHANGES
+    Protected: Bình, Tuấn
+    Positions promised: 3
+
+    Risk of going short            straight  back-and-forth
+      Lan, with protection        1  100.0%       1  100.0%
+      Lan, without            11/24   45.8%    5/12   41.7%
+      Bình, with protection       0    0.0%       0    0.0%
+      Bình, without               1  100.0%   11/12   91.7%
+      …
+
+"Without" means with nobody protected.
+
+## The day of the draw
+
+    out/kiln-lots SHEET --drawn Lan Hương Bình Tuấn
+
+Name each workshop once, first lot first, with quotes around a name that has a space in it. In place
+of the report, this prints the turns by each way, and then who holds each position. For that same
+village it begins:
+
+    WITH STRAIGHT TURNS
+    Round 1
+      Lan takes Giữa trên, passing over Giữa dưới
+      Hương takes Nóc lò, passing over Sát vách, Giữa dưới
+      Bình takes Giữa dưới
+      Tuấn takes Cửa lò
+    Round 2
+      Lan stops with 1 of 2, passing over Sát vách
+
+A workshop passes over the free positions that the promise keeps it from. A name that's unknown,
+repeated or left out makes a wrong command line.
 
 ## Reading the envy table
 
@@ -65,10 +119,18 @@ Proved, for every kiln and both ways of taking turns:
 
 - **Choosing.** Every round follows the order of the lots, and back-and-forth turns play every
   second round backward. On its turn, a workshop that still needs a position takes the best free one
-  in its ranking. The choosing always ends. src/rules.stet has these rules as they're proved.
+  in its ranking after which the promise can still be kept. With nobody protected, that's simply the
+  best free one. The choosing always ends. src/rules.stet has these rules as they're proved.
+- **The promise.** Some way of handing out the positions gives the protected workshops that many,
+  and none gives them more. In every order they get exactly that many.
 - **What can't happen.** No position is given twice, or to a workshop that didn't rank it or whose
   pots are too tall. Nobody gets more than they need, or goes short while a position in their
-  ranking stays empty. A workshop that gets nothing lost all of its choices to earlier lots.
+  ranking stays empty. If a workshop gets nothing, each of its choices went to an earlier lot, or
+  would have broken the promise.
+- **The day of the draw.** Names that are accepted give one of the orders that the report counts,
+  and playing it out ends with just the holders that the report counts for it. Each recorded turn is
+  the one that the rules give that workshop in that round. It passes over exactly the free positions
+  above the one taken, or all in its ranking if it stops, and each would have broken the promise.
 - **Counting.** Every choosing order is counted exactly once. Each count, of a position won or left
   empty and of going short or getting nothing, is the number of orders in which that happens. A
   position's counts, including staying empty, add up to the number of orders.
@@ -83,8 +145,8 @@ Proved, for every kiln and both ways of taking turns:
 - **Rounding.** Only an impossible thing is written as 0.0%, and only a certain one as 100.0%. An
   average that isn't whole has a figure in brackets, which never ends in .00.
 - **The sheet.** If it's accepted, the kiln has its positions and workshops, and each workshop has
-  the need, the ranking and the "too tall for" list that its own lines give, with no name left out.
-  This starts from lines that have already been split into a heading and a value.
+  the need, the ranking, the "too tall for" list and the protection that its own lines give, with no
+  name left out. This starts from lines that have already been split into a heading and a value.
 
 Only tested:
 
@@ -95,10 +157,13 @@ Only tested:
 - The digits of fractions and rounded figures, for each chance that can come up, and for each
   average up to just past 2.
 - That the report prints each count and verdict in the right row and column. Every printed figure
-  is compared with a separate, plain model, on random villages of up to four workshops and on two
-  fixed ones of each size from five to eight.
+  is compared with a separate, plain model, on random villages of up to four workshops and on fixed
+  ones of each size from five to eight, with protection and without.
+- Which turns of a draw are shown, their order within a round, and their wording. Every line is
+  compared with the model, on random villages of up to eight workshops.
+- Accepting good names after `--drawn`, and which mistake is reported for bad ones.
 - That the risk of getting nothing is the same by both ways, which is why no verdict mentions it.
-- The report's layout, the command line and the exit codes.
+- The layout, the command line, the exit codes and the time that it takes.
 
 The proofs don't rule out a crash. Indexes and arithmetic that aren't proved safe are checked at run
 time, and so is the limit of one to eight workshops.
