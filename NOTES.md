@@ -1,7 +1,10 @@
 # Notes
 
 ## Open questions about the spec
-None.
+1. What should `--brief` say for a chance that rounds to 0 or 10 in 10, but isn't exactly that? Its
+   ticket asks for "never" and "always". But then a workshop that gets nothing in one firing of 24
+   would read that it never does, which breaks rule 7. So the rule is kept, and the page says "under
+   1 in 10" or "over 9 in 10". Are those the words that the village wants?
 
 ## Rules that must always hold
 1. No position is given twice in any order.
@@ -21,6 +24,8 @@ None.
     the greatest number of positions that they could hold together, each taking only from its own
     ranking and no more than it needs.
 12. A played-out draw is exactly the outcome that the report counts for that order.
+13. Each figure on the one-page summary comes from the same exact chance that the report gives, with
+    protection or without.
 
 ## Other rules
 - A workshop that has enough, or has nothing left that it may take, passes. The others keep their
@@ -58,3 +63,10 @@ None.
   first, so one position can be listed on several of its turns.
 - `--drawn` has to name each workshop exactly once. The message gives the first unknown or repeated
   name, or else the sheet's first workshop that was left out. A mistake in the sheet comes first.
+- The one-page summary rounds each chance to so many in ten. It says "never" only for a chance of
+  exactly 0, and "always" only for exactly 1. Any other chance below 1/20 is "under 1 in 10", and
+  any other from 19/20 up is "over 9 in 10".
+- A workshop's top choice on that page is the report's number 1, so it's never a position that the
+  pots are too tall for. With an empty ranking it reads "never".
+- `--brief` with `--drawn` is a wrong command line, whatever the sheet has. A workshop that's called
+  `--brief` needs `--` before it in a draw.
