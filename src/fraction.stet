@@ -19,6 +19,31 @@ pub fn Fraction.percent(self) -> Text {
   "{tenths.side.mark}{tenths.parts / 10}.{tenths.parts % 10}%"
 }
 
+// So many in ten, in words that can be read aloud.
+pub fn Fraction.in_ten(self) -> Text {
+  require @count <= @orders
+
+  // Only an impossible thing is "never", and only a certain one is "always".
+  claim (result == "never") == (@count == 0)
+  claim (result == "always") == (@count == @orders)
+
+  // Anything else is the nearest number in ten, with a half going upward. If that would be 0 or 10,
+  // it's given a bound instead.
+  claim every n in 1..=9 {
+    if (2 * n - 1) * @orders <= 20 * @count < (2 * n + 1) * @orders { result == "{n} in 10" }
+  }
+
+  claim if 0 < 20 * @count < @orders { result == "under 1 in 10" }
+  claim if 19 * @orders <= 20 * @count < 20 * @orders { result == "over 9 in 10" }
+
+  figure = @rounded(10)
+  match figure.parts {
+    0 => "never"
+    10 => "always"
+    else => "{figure.side.words}{figure.parts} in 10"
+  }
+}
+
 // The exact fraction, followed by two decimal places unless it's whole.
 pub fn Fraction.average(self) -> Text {
   claim result.starts_with(@exact()) and (result == @exact()) == (@count % @orders == 0)
@@ -34,10 +59,10 @@ pub fn Fraction.average(self) -> Text {
 }
 
 // Where a fraction lies, compared with the figure that's shown for it.
-table Side | mark: Str {
-  near     | ""
-  below    | "<"
-  above    | ">"
+table Side | mark: Str | words: Str {
+  near     | ""        | ""
+  below    | "<"       | "under "
+  above    | ">"       | "over "
 }
 
 data Figure { side: Side, parts: Int }
@@ -45,7 +70,7 @@ data Figure { side: Side, parts: Int }
 // The nearest whole number of parts, where `scale` of them make one. A half rounds up. A whole
 // figure reads as "never" or "always", so a fraction that's only close to one gets a bound instead.
 fn Fraction.rounded(self, scale: Int) -> Figure {
-  require scale == 100 or scale == 1000
+  require scale == 10 or scale == 100 or scale == 1000
 
   // The figure is whole only if the fraction is.
   claim (result.parts % scale == 0) == (@count % @orders == 0)

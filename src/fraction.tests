@@ -14,6 +14,15 @@ expect of(721, 720).average() == "721/720 (<1.01)"
 expect of(1439, 720).average() == "1439/720 (>1.99)"
 expect [1, 199].map(count => of(count, 200).average()) == ["1/200 (0.01)", "199/200 (>0.99)"]
 
+expect [0, 3, 4, 11, 12].map(count => of(count, 12).in_ten())
+  == ["never", "3 in 10", "3 in 10", "9 in 10", "always"]
+
+expect [1, 5, 6].map(count => of(count, 120).in_ten())
+  == ["under 1 in 10", "under 1 in 10", "1 in 10"]
+
+expect [113, 114, 119].map(count => of(count, 120).in_ten())
+  == ["9 in 10", "over 9 in 10", "over 9 in 10"]
+
 // Every number of orders divides 40,320, so this covers every chance that can come up.
 test "a chance is exact, and rounding never makes it impossible or certain" {
   orders = 40_320
