@@ -1,6 +1,7 @@
 // Checks every figure that's printed for a sheet against the plain model. The layout and the fixed
 // explanations are left to report.tests.
 import random
+import ./brief { brief }
 import ./draft { Turns }
 import ./draw_report { draw_report }
 import ./kiln { Need, Position, WorkshopId }
@@ -29,6 +30,16 @@ fn Way.chance(self, happens: fn(Shares) -> Bool) -> Text {
   }
 
   "{in_lowest_terms(count, orders)} {percent}%"
+}
+
+fn Way.in_ten(self, happens: fn(Shares) -> Bool) -> Text {
+  if not @outcomes.any(happens) { return "never" }
+  if @outcomes.all(happens) { return "always" }
+  match nearest(10 * @outcomes.count(happens), @outcomes.size) {
+    0 => "under 1 in 10"
+    10 => "over 9 in 10"
+    times => "{times} in 10"
+  }
 }
 
 fn Way.average(self, total: Int) -> Text {
@@ -131,7 +142,11 @@ fn comparison_lines(village: Village, ways: [Way], envy: [List<Text>]) -> List<T
     lines.push("Cases of {grounds} envy {cases[0]} {cases[1]}")
   }
 
-  lines.push("The better way for each workshop, by its own ranking:")
+  lines + verdict_lines(village, ways)
+}
+
+fn verdict_lines(village: Village, ways: [Way]) -> List<Text> {
+  var lines: List<Text> = ["The better way for each workshop, by its own ranking:"]
   for id, wish in village.wishes {
     (a, b) = (wish.tops(ways[0].outcomes, id), wish.tops(ways[1].outcomes, id))
     served = ways.map(way => way.outcomes.count(shares => shares[id].size == wish.need))
@@ -185,6 +200,24 @@ fn protection_lines(village: Village, ways: [Way]) -> List<Text> {
   lines
 }
 
+// The page has one column each for the top choice and for getting nothing. `either` fills those.
+fn brief_lines(village: Village, ways: [Way], either: Way) -> List<Text> {
+  var names = List<Text>(), rows = List<Text>()
+  for id, wish in village.wishes {
+    if wish.is_protected { names.push("w{id}") }
+    best = wish.usable().first_items(1)
+    top_choice = either.in_ten(shares => shares[id].any(at => best.has(at)))
+    nothing = either.in_ten(shares => shares[id].is_empty())
+    label = "w{id} {wish.need} {top_choice} {nothing}"
+    rows.push(row(label, ways, way => way.in_ten(shares => shares[id].size < wish.need)))
+  }
+
+  var lines: List<Text> = ["HOW OFTEN, IN TEN FIRINGS"]
+  if not names.is_empty() { lines.push("Protected: {names.join(", ")}") }
+  lines.push("Workshop Needs Top choice Nothing Short, straight Short, back-and-forth")
+  lines + rows + verdict_lines(village, ways)
+}
+
 fn ways_of(village: Village) -> List<Way> {
   [
     Way { label: "straight", outcomes: village.outcomes(:straight) },
@@ -196,7 +229,7 @@ fn without_layout(text: Str) -> List<Text> {
   text.lines().filter(line => not line.is_blank()).map(line => line.words().list().join(" "))
 }
 
-fn check_report(village: Village, seed: Int) {
+fn check_figures(village: Village, seed: Int) {
   ways = ways_of(village)
   var chances: List<Text> = ["EACH WORKSHOP'S CHANCES"]
   for id in 0..village.wishes.size { chances.append(workshop_lines(village, id, ways)) }
@@ -212,10 +245,13 @@ fn check_report(village: Village, seed: Int) {
   expect lines[1..heading] == chances
   expect lines[heading + 1 + explanation_lines..]
     == envy[0] + envy[1] + comparison_lines(village, ways, envy) + protection_lines(village, ways)
+
+  page = without_layout(brief(sheet.read(village.sheet(seed))))
+  for way in ways { expect page == brief_lines(village, ways, way) }
 }
 
 test "every printed figure agrees with the model" (seed: Int) {
-  check_report(random_village(seed).with_and_without_protection(seed), seed)
+  check_figures(random_village(seed).with_and_without_protection(seed), seed)
 }
 
 fn wants(need: Need, take prefers: List<Position>) -> Wish {
@@ -232,7 +268,7 @@ test "every printed figure agrees with the model, where a ranking and a risk dis
   )
   village = Village { positions: 5, wishes }
   expect report(sheet.read(village.sheet(0))).contains("leaves it short less often")
-  check_report(village, 0)
+  check_figures(village, 0)
 }
 
 test "every printed figure agrees with the model, in the larger villages" {
@@ -240,14 +276,14 @@ test "every printed figure agrees with the model, in the larger villages" {
   workshops = each(5..=8)
   positions = each(5, 12)  // Too few for everyone to get one, and enough for a second round.
   var rng = random.new(workshops)
-  check_report(village_of(edit rng, positions, workshops), workshops)
+  check_figures(village_of(edit rng, positions, workshops), workshops)
 }
 
 test "every printed figure agrees with the model, in the larger villages with protection" {
   set_time_limit(120s)  // The model is slower still when it has a promise to keep.
   (workshops, positions) = each((5, 5), (5, 12), (6, 5), (6, 12), (7, 8), (8, 5))
   var rng = random.new(workshops)
-  check_report(village_of(edit rng, positions, workshops).with_protection(positions), workshops)
+  check_figures(village_of(edit rng, positions, workshops).with_protection(positions), workshops)
 }
 
 fn draw_lines(village: Village, turns: Turns, order: [Int]) -> List<Text> {

@@ -26,7 +26,9 @@ pub fn report(kiln: Kiln) -> Text {
   sections.join("\n")
 }
 
-fn both_ways(kiln: Kiln) -> List<Odds> { [weigh(kiln, :straight), weigh(kiln, :back_and_forth)] }
+pub fn both_ways(kiln: Kiln) -> List<Odds> {
+  [weigh(kiln, :straight), weigh(kiln, :back_and_forth)]
+}
 
 fn opening(kiln: Kiln, orders: Int) -> Text {
   workshops = kiln.workshops.size.with_noun("workshop", "workshops")
@@ -139,15 +141,21 @@ fn comparison(kiln: Kiln, ways: [Odds]) -> Text {
     envy_row(:possible, ways),
   ]
 
+  """
+    THE TWO WAYS COMPARED
+
+    {lay_out(rows)}
+    {better_ways(kiln, ways)}
+    """
+}
+
+pub fn better_ways(kiln: Kiln, ways: [Odds]) -> Text {
   var verdicts = List<Row>()
   for id, workshop in kiln.workshops {
     verdicts.push(["  {workshop.name}", describe_verdict(compare(id, ways[0], ways[1]), ways)])
   }
 
   """
-    THE TWO WAYS COMPARED
-
-    {lay_out(rows)}
     The better way for each workshop, by its own ranking:
     {unicode.format_table(verdicts, [])}
     """
@@ -170,21 +178,25 @@ fn risk_note(safer: Turns) -> Text { "{safer.label} leaves it short less often" 
 
 fn protection(kiln: Kiln, ways: [Odds]) -> Text {
   ways_without = both_ways(kiln.without_protection())
-  var names = List<Text>(), rows: List<Row> = [ways_heading("Risk of going short", ways)]
+  var rows: List<Row> = [ways_heading("Risk of going short", ways)]
   for id, workshop in kiln.workshops {
     name = workshop.name
-    if workshop.is_protected { names.push(name) }
     rows.push(chance_row("  {name}, with protection", ways, odds => odds.tally.risks[id].short))
     rows.push(chance_row("  {name}, without", ways_without, odds => odds.tally.risks[id].short))
   }
 
   """
     WHAT PROTECTION CHANGES
-    Protected: {names.join(", ")}
+    {protected_line(kiln)}
     Positions promised: {Promise.new(kiln).positions.with_commas()}
 
     {lay_out(rows)}
     """
+}
+
+pub fn protected_line(kiln: Kiln) -> Text {
+  names = kiln.workshops.filter(workshop => workshop.is_protected).map(workshop => workshop.name)
+  "Protected: {names.join(", ")}"
 }
 
 fn average_row(take label: Text, ways: [Odds], count: fn(Odds) -> Int) -> Row {
