@@ -1,8 +1,9 @@
-// kiln-lots SHEET [--drawn NAME NAME ...]
+// kiln-lots SHEET [--brief | --drawn NAME NAME ...]
 
 import cli
 import io
 import system
+import ./brief { brief }
 import ./draw_report { draw_report }
 import ./drawn
 import ./report { report }
@@ -22,9 +23,12 @@ import ./sheet
 //     protected: yes
 data Options {
   sheet: cli.FileOrDash,
+  brief: Bool,               // print one page in plain words, in place of the report
   drawn: Bool,               // play out the draw that was made, in place of the report
   names: List<cli.AnyText>,  // after --drawn, every workshop, first lot first
-} where drawn or names.is_empty(), "after the sheet, expected --drawn and then the workshops' names"
+}
+  where not (brief and drawn), "--brief and --drawn can't be used together",
+    drawn or names.is_empty(), "after the sheet, expected --drawn and then the workshops' names"
 
 Options is cli.Cli { sheet as "SHEET", names as "NAME" }
 
@@ -46,6 +50,8 @@ fn main() -> u8 {
     }
 
     draw_report(kiln, order)
+  } else if options.brief {
+    brief(kiln)
   } else {
     report(kiln)
   }

@@ -166,3 +166,51 @@ test "names without --drawn are a wrong command line, whatever the sheet has" wi
     expect refused.exit_code == 2 and refused.stdout == "" and refused.stderr.contains("--drawn")
   })
 }
+
+test "--brief prints the page in place of the report, before the sheet or after it" with scenarios {
+  with_tool(() => {
+    command = each("protected --brief", "--brief protected", "- --brief", "--brief -")
+    expect run_command(command, input: protected_village)
+      == CommandResult { stdout: brief(sheet.read(protected_village)) }
+  })
+}
+
+test "--brief with --drawn is a wrong command line, whatever the sheet has" with scenarios {
+  command = each(
+    "alone --brief --drawn Lan",
+    "alone --drawn Lan --brief",
+    "--brief alone --drawn",
+    "legacy --brief --drawn Lan",
+    "absent --brief --drawn Lan",
+  )
+  with_tool(() => {
+    expect run_command(command) == CommandResult {
+      exit_code: 2,
+      stderr: "kiln-lots: --brief and --drawn can't be used together (see --help)\n",
+    }
+  })
+}
+
+test "--brief takes no names" with scenarios {
+  with_tool(() => {
+    refused = run_command("alone --brief Lan")
+    expect refused.exit_code == 2 and refused.stdout == ""
+  })
+}
+
+test "a mistake in the sheet is reported in the same way with --brief" with scenarios {
+  with_tool(() => {
+    input = "positions: Cửa lò, Giữa\n\nworkshop: Lan\nneeds: 1\nprefers: Nóc lò\n"
+    expect run_command("- --brief", input: input) == CommandResult {
+      exit_code: 1,
+      stderr: "kiln-lots: line 5: the kiln has no position called \"Nóc lò\"\n",
+    }
+  })
+}
+
+test "a workshop called --brief can be drawn, after --" with scenarios {
+  with_tool(() => {
+    input = alone.replace("Lan", "--brief")
+    expect run_command("- --drawn -- --brief", input: input).stdout.contains("  --brief takes a\n")
+  })
+}

@@ -19,3 +19,8 @@ grep -qx '8 workshops, 200 positions, 40,320 equally likely choosing orders.' ou
 [ "$(grep -cE '^p[0-9]+( +5,040){8} +0 +40,320$' out)" = 400 ]
 [ "$(grep -c 'turns: none\.$' out)" = 2 ]
 [ "$(grep -c 'no difference$' out)" = 8 ]
+
+# The page says the same in ten firings, and nobody ever gets all 200.
+"$PROGRAM" sheet --brief > page
+[ "$(grep -cE '^w[1-8] +200 +1 in 10 +never +always +always$' page)" = 8 ]
+[ "$(wc -l < page)" -eq 21 ]
