@@ -1,6 +1,6 @@
 // The rules of choosing, written plainly for claims to use. None of this is ever run.
 
-part proofs/rules, proofs/reach
+part proofs/rules, proofs/reach, proofs/first_round
 
 import ./draft { Turns }
 import ./kiln { Kiln, Position, WorkshopId }
@@ -234,5 +234,23 @@ pub proof fn nobody_jumps_the_queue(kiln: Kiln, order: [WorkshopId], turns: Turn
     spec mine = after_turns(kiln, empty(kiln), order[..place + 1])
     prove mine == after_turn(kiln, before, order[place])
     prove keeps(mine, holders)
+  }
+}
+
+// In any one order, a workshop gets its top choice by both ways or by neither, and the same goes
+// for getting nothing. So the one-page summary needs just one column for each.
+pub proof fn ways_agree_on_top_and_nothing(kiln: Kiln, order: [WorkshopId], id: WorkshopId) {
+  require order.has(id), id < kiln.workshops.size
+
+  spec straight = outcome(kiln, order, :straight)
+  spec back_and_forth = outcome(kiln, order, :back_and_forth)
+  claim (share_size(straight, id) == 0) == (share_size(back_and_forth, id) == 0)
+  claim if kiln.workshops[id].ranking.first() is some(top) and top < kiln.positions.size {
+    (straight[top] == id) == (back_and_forth[top] == id)
+  }
+
+  if kiln.positions.size > 0 {
+    first_round_decides(kiln, order, :straight, id, kiln.positions.size)
+    first_round_decides(kiln, order, :back_and_forth, id, kiln.positions.size)
   }
 }
