@@ -84,6 +84,10 @@ fn Fraction.rounded(self, scale: Int) -> Figure {
   }
 
   parts = (2 * @count * scale + @orders) / (2 * @orders)
+
+  // A whole fraction is rounded to itself.
+  prove if @count % @orders == 0 { parts == @count / @orders * scale }
+
   if parts % scale != 0 or @count % @orders == 0 { return Figure { side: :near, parts } }
   if @count * scale < parts * @orders { return Figure { side: :above, parts: parts - 1 } }
   Figure { side: :below, parts: parts + 1 }
