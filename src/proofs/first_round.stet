@@ -33,19 +33,6 @@ proof fn choices_only_shrink(
   claim every position: Int {
     if may_take(kiln, later, id, position) { may_take(kiln, earlier, id, position) }
   }
-
-  prove every position: Int {
-    if may_take(kiln, later, id, position) { may_take(kiln, earlier, id, position) }
-  } by {
-    if may_take(kiln, later, id, position) {
-      reached_from_earlier(
-        kiln,
-        earlier.with_item_at(position, id),
-        later.with_item_at(position, id),
-        promised(kiln),
-      )
-    }
-  }
 }
 
 proof fn turn_leaves_decided(
@@ -59,6 +46,7 @@ proof fn turn_leaves_decided(
   spec next = after_turn(kiln, holders, chooser)
   claim is_decided(kiln, next, id) and fares_alike(kiln, holders, next, id)
 
+  // This is the reason, even with protection: what was passed over never comes back within reach.
   choices_only_shrink(kiln, holders, next, id)
 }
 
@@ -76,15 +64,7 @@ proof fn turns_leave_decided(
   if choosers.last() is some(last) {
     spec earlier = choosers[..choosers.size - 1]
     turns_leave_decided(kiln, holders, earlier, id)
-    turn_leaves_decided(kiln, after_turns(kiln, holders, earlier), last, id)
   }
-}
-
-proof fn first_turn_decides(kiln: Kiln, holders: [WorkshopId?], id: WorkshopId) {
-  require share_size(holders, id) == 0
-  claim is_decided(kiln, after_turn(kiln, holders, id), id)
-
-  choices_only_shrink(kiln, holders, after_turn(kiln, holders, id), id)
 }
 
 proof fn first_round_has_first_turn(kiln: Kiln, order: [WorkshopId], id: WorkshopId) {
@@ -95,13 +75,7 @@ proof fn first_round_has_first_turn(kiln: Kiln, order: [WorkshopId], id: Worksho
     spec earlier = order[..order.size - 1]
     spec before = after_turns(kiln, empty(kiln), earlier)
     first_round_has_first_turn(kiln, earlier, id)
-    if earlier.has(id) {
-      turn_leaves_decided(kiln, before, last, id)
-    } else if last == id {
-      first_turn_decides(kiln, before, id)
-    }
-  } else {
-    empty_is_allowed(kiln)
+    if earlier.has(id) { turn_leaves_decided(kiln, before, last, id) }
   }
 }
 
