@@ -10,7 +10,8 @@ turns (1 2 3, 3 2 1). It prints:
 - which way of taking turns is better for each workshop
 - if any workshop is protected, what that does to everyone's risk of going short
 
-On the day of the draw, it plays out the order that was really drawn.
+It can also sum up on one page, in plain words. On the day of the draw, it plays out the order that
+was really drawn.
 
 ## Running it
 
@@ -84,6 +85,37 @@ With Bình and Tuấn protected in the example, the report ends:
 
 "Without" means with nobody protected.
 
+## One page to pin up
+
+    out/kiln-lots examples/village.txt --brief
+
+In place of the report, this prints:
+
+    HOW OFTEN, IN TEN FIRINGS
+
+    Workshop  Needs  Top choice  Nothing  Short, straight  Short, back-and-forth
+    Lan       2      3 in 10     never    5 in 10          4 in 10
+    Bình      2      3 in 10     never    always           9 in 10
+    Hương     2      8 in 10     never    never            never
+    Tuấn      1      3 in 10     2 in 10  2 in 10          2 in 10
+
+    The better way for each workshop, by its own ranking:
+      Lan    it depends: straight for its top 3, back-and-forth for its top 5
+      Bình   back-and-forth
+      Hương  it depends: straight for its top 4, back-and-forth for its top 2
+      Tuấn   no difference
+
+"Top choice" is the chance of the report's number 1 for that workshop, and "Nothing" is its risk of
+getting no position. Both are the same by either way. "Short" is its risk of getting fewer than it
+needs. If anyone is protected, a line under the title names them.
+
+Each figure is the report's exact chance, rounded to the nearest whole number in ten, with a half
+going upward. But **"never" and "always" mean exactly that**, so a chance of 1/24 reads "under 1 in
+10", and 23/24 reads "over 9 in 10". The better way goes by the exact chances, so it can name a way
+even where the rounded figures are equal.
+
+`--brief` can come before the sheet too, but can't be used with `--drawn`.
+
 ## The day of the draw
 
     out/kiln-lots SHEET --drawn Lan Hương Bình Tuấn
@@ -143,7 +175,11 @@ Proved, for every kiln and both ways of taking turns:
   workshop short less often. The verdict is "no difference" only if the workshop's chances of the
   positions in its ranking, and its risk of going short, are all the same.
 - **Rounding.** Only an impossible thing is written as 0.0%, and only a certain one as 100.0%. An
-  average that isn't whole has a figure in brackets, which never ends in .00.
+  average that isn't whole has a figure in brackets, which never ends in .00. On the one-page
+  summary, only an impossible thing is "never", and only a certain one is "always". Any other chance
+  is written as the nearest number in ten, or as "under 1" or "over 9" if that would be 0 or 10.
+- **One column for both ways.** In any order, a workshop gets its top choice by both ways or by
+  neither, and the same goes for getting nothing. That's also why no verdict mentions that risk.
 - **The sheet.** If it's accepted, the kiln has its positions and workshops, and each workshop has
   the need, the ranking, the "too tall for" list and the protection that its own lines give, with no
   name left out. This starts from lines that have already been split into a heading and a value.
@@ -156,13 +192,12 @@ Only tested:
   keep everyone's wishes.
 - The digits of fractions and rounded figures, for each chance that can come up, and for each
   average up to just past 2.
-- That the report prints each count and verdict in the right row and column. Every printed figure
-  is compared with a separate, plain model, on random villages of up to four workshops and on fixed
-  ones of each size from five to eight, with protection and without.
+- That the report and the one-page summary print each count and verdict in the right row and column.
+  Every printed figure is compared with a separate, plain model, on random villages of up to four
+  workshops and on fixed ones of each size from five to eight, with protection and without.
 - Which turns of a draw are shown, their order within a round, and their wording. Every line is
   compared with the model, on random villages of up to eight workshops.
 - Accepting good names after `--drawn`, and which mistake is reported for bad ones.
-- That the risk of getting nothing is the same by both ways, which is why no verdict mentions it.
 - The layout, the command line, the exit codes and the time that it takes.
 
 The proofs don't rule out a crash. Indexes and arithmetic that aren't proved safe are checked at run

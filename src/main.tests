@@ -41,6 +41,8 @@ test "the example prints what README.md shows" with scenarios {
         Gets nothing                   0    0.0%       0    0.0%
       """)
     expect printed.contains("Lan       Hương   possible  top 2   7/12 (0.58)   3/4 (0.75)\n")
+    expect run_command("village --brief").stdout
+      == brief(sheet.read(protected_village).without_protection())
   })
 }
 
