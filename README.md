@@ -147,54 +147,59 @@ values those two. With *clear* grounds, Lan would gain by a swap however much ea
 
 ## What's proved, and what's tested
 
-Proved, for every kiln and both ways of taking turns:
+The choosing and the counting are proved, for every kiln and both ways of taking turns. But **the
+first step and the last are only tested**: picking out the sheet's lines and names, and putting the
+results on the page.
+
+Proved:
 
 - **Choosing.** Every round follows the order of the lots, and back-and-forth turns play every
   second round backward. On its turn, a workshop that still needs a position takes the best free one
   in its ranking after which the promise can still be kept. With nobody protected, that's simply the
   best free one. The choosing always ends. src/rules.stet has these rules as they're proved.
-- **The promise.** Some way of handing out the positions gives the protected workshops that many,
-  and none gives them more. In every order they get exactly that many.
+- **The promise.** It's the most that the protected workshops could hold together, and in every
+  order they get exactly that many between them. One of them can still go short.
 - **What can't happen.** No position is given twice, or to a workshop that didn't rank it or whose
   pots are too tall. Nobody gets more than they need, or goes short while a position in their
   ranking stays empty. If a workshop gets nothing, each of its choices went to an earlier lot, or
   would have broken the promise.
-- **The day of the draw.** Names that are accepted give one of the orders that the report counts,
-  and playing it out ends with just the holders that the report counts for it. Each recorded turn is
-  the one that the rules give that workshop in that round. It passes over exactly the free positions
-  above the one taken, or all in its ranking if it stops, and each would have broken the promise.
+- **The day of the draw.** If the names are accepted, they give one of the orders that the report
+  counts, and the draw ends just as the report counts it. Each turn that's shown follows the rules.
+  The workshop passes over exactly the free positions that it ranks above the one it takes, or all
+  the free ones in its ranking if it stops. Taking any of them would have broken the promise.
 - **Counting.** Every choosing order is counted exactly once. Each count, of a position won or left
   empty and of going short or getting nothing, is the number of orders in which that happens. A
   position's counts, including staying empty, add up to the number of orders.
-- **Envy.** It's counted over those same orders, from the workshop's own ranking and need and from
-  who holds the positions in that ranking. A neighbor is listed, once, exactly when it's ahead in
-  some top part of the ranking, with the figures for the shortest such part. The grounds are clear
-  exactly when the workshop is ahead in none.
-- **The better way.** A way is better for a workshop exactly when it's ahead in some top part of the
-  ranking and behind in none. That comes with a warning exactly when the other way leaves the
+- **Envy.** A workshop compares shares only by its own ranking and need. A share is *ahead* if it
+  averages more of the workshop's top choice, or of its top two, and so on. A neighbor is listed,
+  once, exactly when its share is ahead somewhere, with the figures for the first such point. The
+  grounds are clear exactly when the workshop's own share is ahead nowhere.
+- **The better way.** A way is better for a workshop exactly when its share by that way is ahead
+  somewhere and behind nowhere. That comes with a warning exactly when the other way leaves the
   workshop short less often. The verdict is "no difference" only if the workshop's chances of the
   positions in its ranking, and its risk of going short, are all the same.
-- **Rounding.** Only an impossible thing is written as 0.0%, and only a certain one as 100.0%. An
-  average that isn't whole has a figure in brackets, which never ends in .00. On the one-page
-  summary, only an impossible thing is "never", and only a certain one is "always". Any other chance
-  is written as the nearest number in ten, or as "under 1" or "over 9" if that would be 0 or 10.
-- **One column for both ways.** In any order, a workshop gets its top choice by both ways or by
-  neither, and the same goes for getting nothing. That's also why no verdict mentions that risk.
-- **The sheet.** If it's accepted, the kiln has its positions and workshops, and each workshop has
-  the need, the ranking, the "too tall for" list and the protection that its own lines give, with no
-  name left out. This starts from lines that have already been split into a heading and a value.
+- **Rounding.** Only an impossible thing is written as 0.0% or "never", and only a certain one as
+  100.0% or "always". On the one-page summary, any other chance is the nearest number in ten, or
+  "under 1" or "over 9" if that would be 0 or 10. An average that isn't whole never ends in .00.
+- **Top choice, and getting nothing.** In any order, a workshop gets its top choice by both ways or
+  by neither, and the same goes for getting nothing. So the summary needs just one column for each.
+- **The sheet.** If it's accepted, the kiln has the positions and workshops that its lines name.
+  Each workshop has the need, the ranking, the "too tall for" list and the protection that its own
+  lines give, with no name left out.
 
 Only tested:
 
-- Splitting the sheet into those lines, tidying and matching names, accepting a good sheet, and
-  naming the mistake in a bad one. Random sheets of up to eight workshops have to read back as they
-  were written. With a line break added or removed, a sheet without comments has to be refused, or
-  keep everyone's wishes.
-- The digits of fractions and rounded figures, for each chance that can come up, and for each
-  average up to just past 2.
-- That the report and the one-page summary print each count and verdict in the right row and column.
-  Every printed figure is compared with a separate, plain model, on random villages of up to four
-  workshops and on fixed ones of each size from five to eight, with protection and without.
+- Splitting the sheet into lines, telling which are comments, tidying and matching names, accepting
+  a good sheet, and naming the mistake in a bad one. Random sheets of up to eight workshops have to
+  read back as they were written. With a line break added or removed, they have to be refused or
+  keep everyone's wishes. That doesn't hold for every sheet: **a line that runs into a comment, or
+  that wraps just before a `#`, can be lost without warning**, even a "too tall for" line.
+- The digits. The value of a fraction is checked for every chance that can come up, and an average
+  and its decimals for every value up to just past 2. A percentage is checked on samples.
+- That the report and the one-page summary print each count and verdict in the right row and column,
+  and add up the totals that compare the two ways. Every printed figure is compared with a separate,
+  plain model, on random villages of up to four workshops and on fixed ones of each size from five
+  to eight, with protection and without.
 - Which turns of a draw are shown, their order within a round, and their wording. Every line is
   compared with the model, on random villages of up to eight workshops.
 - Accepting good names after `--drawn`, and which mistake is reported for bad ones.
