@@ -1,5 +1,61 @@
 # Reviews
 
+## 2027-01-07, second review, at 8022bd7
+
+**No bug found.**
+
+### What I tried
+This looks where the review below didn't. I used the release, built as README.md says.
+
+- The 15 given cases, which all match.
+- 600 random sheets of up to eight workshops and 60 positions. The report and the draw are byte for
+  byte what they were before `--brief`, and with nobody protected the report is what it was before
+  protection. Shuffling a sheet's workshops and positions changed no chance, envy row or verdict.
+- Every `--drawn` order of 150 sheets with up to five workshops and 15 to 60 positions. The draws
+  add up to the report's counts, and each draw's turns agree with its table.
+- 60,000 small sheets, looking for a protected workshop that goes short more often than it would
+  with nobody protected. There was none.
+- Every Vietnamese vowel and đ, in both cases and in each way of encoding its marks, in `too tall
+  for` and after `--drawn`. Each matched just its own letter. Every Unicode character in a
+  position's name was either accepted or refused as a mistake, with no panic.
+- Lines in the wrong place, comments at the end of a line, commas in names, oddly written needs, and
+  options that are shortened, repeated or given a value.
+- Nine patterns of wishes for 60 positions, with seven or all eight workshops protected. The slowest
+  took 2.2 s, where ten are allowed. Three workshops with 20,000 positions took 0.1 s.
+
+### For the owner to decide
+These are new, and the four points of the review below still stand. Worst first.
+
+1. **An optional line above its `workshop:` line goes to the workshop before, with no warning.**
+   Blank lines mean nothing. README.md doesn't say so, and NOTES.md says that a workshop's lines
+   "can come in any order". Here `--drawn Bình Lan` prints "Bình takes Nóc", since the limit went to
+   Lan. A `protected: yes` in that place protects Lan in the same way.
+
+       positions: Nóc, Giữa
+
+       workshop: Lan
+       needs: 1
+       prefers: Giữa, Nóc
+
+       too tall for: Nóc
+       workshop: Bình
+       needs: 1
+       prefers: Nóc, Giữa
+
+   It also happens when a workshop sits a firing out. In the example, comment out Tuấn's first three
+   lines and miss his last, and Hương becomes too tall for Nóc lò. I don't count it as a bug, since
+   each line does go to the `workshop:` line above it. Should a line that a blank line parts from
+   its workshop be refused, or should README.md warn of it?
+2. **A comma in a position's name makes two positions, so one shelf can be given twice.** Write a
+   decimal the Vietnamese way, as `positions: Kệ 1,5 m`, and let two workshops each need 1 and
+   prefer `Kệ 1,5 m`. `--brief` says that neither ever goes short, though one always must. The
+   report and the draw do show the halves, "Kệ 1" and "5 m", but that page names no positions. Only
+   NOTES.md says that a name can't have a comma. Should README.md?
+3. **Đ has a look-alike, Ð (U+00D0), which makes a different name.** With `positions: Đáy`, the line
+   `prefers: Ðáy` is safely refused, but as 'the kiln has no position called "Ðáy"', and the reader
+   can't see why. A kiln that lists both spellings has that shelf twice. Should README.md mention
+   it beside "Hòa" and "Hoà"?
+
 ## 2027-01-07, at 72b39dd
 
 **No bug found.**
