@@ -58,6 +58,35 @@ test "a mistake in the sheet exits with 1, and prints no odds" with scenarios {
   })
 }
 
+// Runs the command on a sheet from standard input, which has to be refused at that line.
+fn expect_refused(input: Str, options: Str, line: Int) {
+  refused = run_command("- {options}", input: input)
+  expect refused.exit_code == 1 and refused.stdout == ""
+  expect refused.stderr.starts_with("kiln-lots: line {line}: ")
+}
+
+test "a limit above its workshop's line doesn't go to the workshop before" with scenarios {
+  input = """
+    positions: Nóc, Giữa
+
+    workshop: Lan
+    needs: 1
+    prefers: Giữa, Nóc
+
+    too tall for: Nóc
+    workshop: Bình
+    needs: 1
+    prefers: Nóc, Giữa
+    """
+  with_tool(() => expect_refused(input, "--drawn Bình Lan", line: 7))
+}
+
+test "a limit that's left behind by a commented-out workshop goes to nobody" with scenarios {
+  tuan = "workshop: Tuấn\nneeds: 1\nprefers: Giữa dưới, Cửa lò"
+  input = village.utf8_lossy().replace(tuan, "# " + tuan.replace("\n", "\n# "))
+  with_tool(() => expect_refused(input, "--brief", line: 20))
+}
+
 test "a wrong command line or a missing file exits with 2" with scenarios {
   with_tool(() => {
     expect run_command("absent")
