@@ -68,8 +68,9 @@ pub fn Village.sheet(self, seed: Int) -> Text {
       details.push("protected: No")
     }
 
-    details.extend(["", "# too tall for: p0"])
+    details.push("# too tall for: p0")
     rng.shuffle(edit details)
+    if rng.below(2) == 0 { lines.push("") }
     lines.push("workshop: w{id}")
     lines.append(details)
   }

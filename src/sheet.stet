@@ -65,9 +65,28 @@ type Entry { line: Int, heading: Heading, value: Str }
 fn Entry.mistake(self, take problem: Problem) -> Mistake { Mistake { line: @line, problem } }
 
 pub fn read(text: Str) -> Kiln {
+  // A workshop never gets a line that a blank line parts from it.
+  claim if succeeds {
+    entries_of(text) returns entries and are_together(entries, lines_of(text))
+  }
+
   kiln = kiln_from(entries_of(text))
   check_comments(text, kiln.positions)
   kiln
+}
+
+// Only a "workshop:" line has a blank line anywhere between it and the entry before.
+spec fn are_together(entries: [Entry], lines: [Str]) -> Bool {
+  every at in 1..entries.size {
+    entries[at].heading is :workshop or not has_blank(lines, entries[at - 1].line, entries[at].line)
+  }
+}
+
+// Whether a line between those two is blank. Their numbers count from 1.
+spec fn has_blank(lines: [Str], above: Int, below: Int) -> Bool {
+  any index in 0..lines.size {
+    above < index + 1 < below and unicode.trim(lines[index]).is_empty()
+  }
 }
 
 // If a position has a name like "#1", a list that runs on to another line can look like a comment.
@@ -150,9 +169,11 @@ spec fn obeys(workshop: Workshop, entry: Entry, positions: Positions) -> Bool {
   }
 }
 
+fn lines_of(text: Str) -> List<Str> { text.trim_prefix("\u{feff}").lines() }
+
 fn entries_of(text: Str) -> List<Entry> {
   var entries = List<Entry>()
-  for index, untrimmed in text.trim_prefix("\u{feff}").lines() {
+  for index, untrimmed in lines_of(text) {
     line = unicode.trim(untrimmed)
     if line.char_list().any(is_line_break) {
       fail Mistake { line: index + 1, problem: :stray_line_break }

@@ -144,6 +144,25 @@ fn wishes_in(text: Str) -> List<(Need, List<Position>, Set<Position>, Bool)>? {
   })
 }
 
+// The line that the sheet is refused at, if it is.
+fn line_refused(text: Str) -> Int? { mistake_in(text).map(((line, _)) => line) }
+
+test "a blank line is refused if it parts a line from its workshop, and only then" (seed: Int) {
+  text = random_village(seed).with_protection(seed).sheet(seed)
+  lines = text.lines()
+  gap = each("", "  ", "\t\u{a0}", "\n", "# big jars\n", "\n# big jars")
+  for at in 0..=lines.size {
+    above = lines[..at].map(line => "{line}\n").join("") + "{gap}\n"
+    with_gap = above + lines[at..].join("\n")
+    next = lines[at..].find_where(line => line != "" and not line.starts_with("#"))
+    if at > 0 and next is some(skipped) and not lines[at + skipped].starts_with("workshop:") {
+      expect line_refused(with_gap) == above.count("\n") + skipped + 1
+    } else {
+      expect read(with_gap) == read(text)
+    }
+  }
+}
+
 test "names are checked" {
   expect mistake_in("positions: a, A") == (1, :named_twice("A"))
   expect mistake_in("positions: a,, b") == (1, :blank_name)
