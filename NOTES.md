@@ -26,6 +26,7 @@
 12. A played-out draw is exactly the outcome that the report counts for that order.
 13. Each figure on the one-page summary comes from the same exact chance that the report gives, with
     protection or without.
+14. A workshop never gets a line that a blank line parts from it.
 
 ## Other rules
 - A workshop that has enough, or has nothing left that it may take, passes. The others keep their
@@ -35,8 +36,8 @@
 - The risk of going short decides neither envy nor the better way. Only the ranking does.
 - A need is at least 1, so a workshop that sits a firing out is left off the sheet. A need may be
   more than the kiln holds, and `prefers` may be empty.
-- A workshop's lines can come in any order, but each only once. No list may name a position twice,
-  so a ranking has no ties. A position's name can't have a comma in it.
+- The lines under a `workshop:` line can come in any order, but each only once. No list may name a
+  position twice, so a ranking has no ties. A position's name can't have a comma in it.
 - A line ends with LF or CR LF. Any other line break inside a line, such as a lone CR or U+2028, is
   a mistake, since it could hide a `too tall for` line in a comment or a name.
 - `protected:` takes `yes` or `no`, in any letter case. Any other value, even a blank, is a mistake.

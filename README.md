@@ -57,6 +57,12 @@ A UTF-8 text file lists the kiln's positions, and then one to eight workshops.
 no. In names, case and extra spaces don't matter, but accents do, and so does the letter that
 they're on: **"Hòa" and "Hoà" are different names**.
 
+Keep a workshop's lines together, under its `workshop:` line. A `needs`, `prefers`, `too tall for`
+or `protected` line is a mistake if a blank line comes anywhere between it and the `workshop:` line
+above it. A line of spaces is blank, and a comment isn't. But **with no blank line between, a line
+belongs to the workshop above**, even if it was meant for the next, or for one that's commented out.
+So leave a blank line before each workshop.
+
 ## Protecting workshops
 
 Tall pots fit few positions, and neighbors who could go anywhere may take those first. So the
@@ -185,7 +191,8 @@ Proved:
   by neither, and the same goes for getting nothing. So the summary needs just one column for each.
 - **The sheet.** If it's accepted, the kiln has the positions and workshops that its lines name.
   Each workshop has the need, the ranking, the "too tall for" list and the protection that its own
-  lines give, with no name left out.
+  lines give, with no name left out. No blank line comes between any of those lines and its
+  `workshop:` line.
 
 Only tested:
 

@@ -23,6 +23,7 @@ pub type Problem =
   | too_many_workshops
   | repeated(Heading)
   | missing(Heading)
+  | parted_from_workshop
   | blank_name
   | unprintable_name
   | named_twice(Text)
@@ -50,6 +51,10 @@ pub fn Problem.message(self) -> Text {
     :too_many_workshops => "at most {max_workshops} workshops can draw lots"
     :repeated(heading) => "\"{heading.words}:\" was already given"
     :missing(heading) => "this workshop has no \"{heading.words}:\" line"
+    :parted_from_workshop => {
+      `a blank line parts this line from the "workshop:" line above, so move it under its own `
+        + "workshop with no blank line between, or delete it"
+    }
     :blank_name => "a name is blank"
     :unprintable_name => "a name has a control character in it"
     :named_twice(name) => "\"{name}\" is named twice"
@@ -60,7 +65,12 @@ pub fn Problem.message(self) -> Text {
 }
 
 // A line that isn't blank or a comment.
-type Entry { line: Int, heading: Heading, value: Str }
+type Entry {
+  line: Int,
+  heading: Heading,
+  value: Str,
+  follows_blank: Bool,  // Whether there's been a blank line since the entry before.
+}
 
 fn Entry.mistake(self, take problem: Problem) -> Mistake { Mistake { line: @line, problem } }
 
@@ -115,6 +125,13 @@ fn kiln_from(entries: [Entry]) -> Kiln {
       and are_obeyed(entries, result.workshops, positions)
   }
 
+  // Only a "workshop:" line can follow a blank one.
+  claim if succeeds {
+    every at in 1..entries.size {
+      entries[at].heading is :workshop or not entries[at].follows_blank
+    }
+  }
+
   first = entries.first() else fail Mistake { line: 1, problem: :no_positions }
   if first.heading is not :positions { fail first.mistake(:no_positions) }
 
@@ -126,6 +143,9 @@ fn kiln_from(entries: [Entry]) -> Kiln {
     invariant 1 <= done and rest == entries[done..]
     invariant workshops.size == titles_in(entries[..done])
     invariant are_obeyed(entries[..done], workshops, positions)
+    invariant every at in 1..done {
+      entries[at].heading is :workshop or not entries[at].follows_blank
+    }
 
     if title.heading is :positions { fail title.mistake(:repeated(:positions)) }
     if title.heading is not :workshop { fail title.mistake(:no_workshop) }
@@ -172,23 +192,44 @@ spec fn obeys(workshop: Workshop, entry: Entry, positions: Positions) -> Bool {
 fn lines_of(text: Str) -> List<Str> { text.trim_prefix("\u{feff}").lines() }
 
 fn entries_of(text: Str) -> List<Entry> {
-  var entries = List<Entry>()
-  for index, untrimmed in lines_of(text) {
+  claim if succeeds { notes_blanks(result, lines_of(text)) }
+
+  lines = lines_of(text)
+  var entries = List<Entry>(), follows_blank = false
+  for index, untrimmed in lines {
+    invariant notes_blanks(entries, lines)
+    invariant if entries.last() is some(last) and has_blank(lines, last.line, index + 1) {
+      follows_blank
+    }
+
     line = unicode.trim(untrimmed)
     if line.char_list().any(is_line_break) {
       fail Mistake { line: index + 1, problem: :stray_line_break }
     }
 
-    if line.is_empty() or line.starts_with("#") { continue }
+    if line.is_empty() {
+      follows_blank = true
+      continue
+    }
+
+    if line.starts_with("#") { continue }
 
     unknown = Mistake { line: index + 1, problem: :unknown_heading }
     (words, some(value)) = line.cut(':') else fail unknown
     key = unicode.name_key(words)
     heading = Heading.all.first_where(known => known.words == key) else fail unknown
-    entries.push(Entry { line: index + 1, heading, value: unicode.trim(value) })
+    entries.push(Entry { line: index + 1, heading, value: unicode.trim(value), follows_blank })
+    follows_blank = false
   }
 
   entries
+}
+
+// Every entry that a blank line parts from the one before says so.
+spec fn notes_blanks(entries: [Entry], lines: [Str]) -> Bool {
+  every at in 1..entries.size {
+    entries[at].follows_blank or not has_blank(lines, entries[at - 1].line, entries[at].line)
+  }
 }
 
 // An editor may start a new line at any of these. What its user sees as a "too tall for:" line
@@ -223,6 +264,11 @@ fn read_workshop(
         }
       }
     }
+  }
+
+  // No blank line parts any of its lines from its name.
+  claim if succeeds {
+    every entry in details { not entry.follows_blank }
   }
 
   // Pots fit everywhere unless the sheet says otherwise.
@@ -262,6 +308,10 @@ fn read_workshop(
           and every position: Position { too_tall_for.has(position) == listed.has(position) }
         :protected => seen.value.lower_ascii() == if is_protected { "yes" } else { "no" }
       }
+    }
+
+    if entry.follows_blank and entry.heading is not :positions {
+      fail entry.mistake(:parted_from_workshop)
     }
 
     if details[..at].any(earlier => earlier.heading == entry.heading) {

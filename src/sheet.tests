@@ -73,6 +73,9 @@ test "a sheet's outline is checked" {
   expect mistake_in("positions: a\nneeds: 1") == (2, :no_workshop)
   expect mistake_in("positions: a\npositions: b") == (2, :repeated(:positions))
   expect mistake_in("{start}positions: c") == (3, :repeated(:positions))
+  expect mistake_in("{start}\npositions: c") == (4, :repeated(:positions))
+  expect mistake_in("positions: a\n\nneeds: 1") == (3, :no_workshop)
+  expect mistake_in("{start}needs: 1\n\n# workshop: Mai\nneeds: 2") == (6, :parted_from_workshop)
   expect mistake_in("{start}needs 1") == (3, :unknown_heading)
   expect mistake_in("{start}too tall: a") == (3, :unknown_heading)
   expect mistake_in("{start}prefers: a") == (2, :missing(:needs))
@@ -182,7 +185,7 @@ test "a need is a whole number, from one up" {
 test "a workshop is protected only if its line says yes, in any letter case" {
   (line, is_protected) =
     each(("protected: yes", true), ("PROTECTED: yEs", true), ("protected: NO", false), ("", false))
-  expect read("{start}{line}\nneeds: 1\nprefers: a").workshops[0].is_protected == is_protected
+  expect read("{start}needs: 1\nprefers: a\n{line}").workshops[0].is_protected == is_protected
 }
 
 test "protection is a yes or a no, given once" {
