@@ -87,6 +87,16 @@ test "a limit that's left behind by a commented-out workshop goes to nobody" wit
   with_tool(() => expect_refused(input, "--brief", line: 20))
 }
 
+test "a # can't hide part of the sheet, or add to it" with scenarios {
+  lan = "\n\nworkshop: Lan\nneeds: 1\nprefers:"
+  (input, line) = each(
+    ("positions: Giữa, Giữa #2{lan} Giữa #2, Giữa\ntoo tall for: Giữa\n#2\n", 1),
+    ("positions: a, b # front, back{lan} a\n", 1),
+    ("positions: A, B{lan} A, B\n# big jars too tall for: A\n", 6),
+  )
+  with_tool(() => expect_refused(input, "--drawn Lan", line))
+}
+
 test "a wrong command line or a missing file exits with 2" with scenarios {
   with_tool(() => {
     expect run_command("absent")
