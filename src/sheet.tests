@@ -123,8 +123,8 @@ fn with_a_slip(text: Str) -> List<Text> {
 test "a misplaced line break is refused, or else changes nobody's wishes" (seed: Int) {
   village = random_village(seed).with_and_without_protection(seed)
 
-  // A line that's joined to a comment can't be told from one that's commented out on purpose.
-  var text = village.sheet(seed).lines().filter(line => not line.starts_with("#")).join("\n")
+  // A break just after the # would bring a commented-out line back, so these comments are words.
+  var text = village.sheet(seed).replace("# too tall for: p0", "# big jars")
   prefix = each("Shelf ", "Shelf #", "#", "# ")
   for at in 0..village.positions {
     text = text.replace("p{at}", "{prefix}{at}").replace("P{at}", "{prefix.upper_ascii()}{at}")
@@ -134,7 +134,7 @@ test "a misplaced line break is refused, or else changes nobody's wishes" (seed:
     (wish.need, wish.usable(), Set.of(wish.too_tall_for), wish.is_protected)
   })
 
-  expect wishes_in(text) == wishes
+  expect wishes_in(text) == if prefix.has('#') { none } else { wishes }
   for slip in with_a_slip(text) {
     if wishes_in(slip) is some(found) { expect found == wishes }
   }
@@ -149,6 +149,42 @@ fn wishes_in(text: Str) -> List<(Need, List<Position>, Set<Position>, Bool)>? {
 
 // The line that the sheet is refused at, if it is.
 fn line_refused(text: Str) -> Int? { mistake_in(text).map(((line, _)) => line) }
+
+test "a # anywhere but at the start of a line is refused" (seed: Int) {
+  lines = random_village(seed).with_protection(seed).sheet(seed).lines()
+  for index, line in lines {
+    if line.starts_with("#") { continue }
+    for at in 1..=line.size {
+      if line[..at].is_blank() { continue }
+      var changed = lines.map(other => "{other}")
+      changed[index].insert(at, "#")
+      expect line_refused(changed.join("\n")) == index + 1
+    }
+  }
+}
+
+const whole = "{start}needs: 1\nprefers: a\n"
+
+fn optional_line() -> Str {
+  each("too tall for: a", "TOO Tall For :a", "too tall for:", "protected: yes", "Protected\t: no")
+}
+
+test "an optional line that has run into a comment is refused" {
+  comment = each("# big jars", " #Chum lớn.", "# đ", "#2", "# too tall for: b", "# protected: no")
+  run_together = "{comment}{each("", " ", "\t", ", ", " # ")}{optional_line()}"
+  expect line_refused("{whole}{run_together}") == 5
+  expect line_refused("{run_together}\n{whole}") == 1
+}
+
+test "a line that's simply commented out stays a comment" {
+  mark = each("#", "# ", "  #\t", "## ", "# # ", "# - ")
+  expect read("{whole}{mark}{optional_line()}") == read(whole)
+}
+
+test "a comment can speak of height and protection" {
+  comment = each("# big jars, too tall for the top: ask Lan", "# Lan is protected", "#1, #2: low")
+  expect read("{whole}{comment}") == read(whole)
+}
 
 test "a blank line is refused if it parts a line from its workshop, and only then" (seed: Int) {
   text = random_village(seed).with_protection(seed).sheet(seed)
