@@ -41,9 +41,9 @@
 - A line ends with LF or CR LF. Any other line break inside a line, such as a lone CR or U+2028, is
   a mistake, since it could hide a `too tall for` line in a comment or a name.
 - `protected:` takes `yes` or `no`, in any letter case. Any other value, even a blank, is a mistake.
-- A workshop's name can't contain "too tall for" or "protected", in any letter case. And if a
-  position has a name like `#1`, a line that's just that name, or a list that begins with it, is a
-  mistake and not a comment.
+- A workshop's name can't contain "too tall for" or "protected", in any letter case.
+- In a comment, any letter or digit before "too tall for:" or "protected:" counts as a word, however
+  that heading is spaced. Marks alone don't, so `## too tall for: A` is simply commented out.
 - An invisible character, such as a zero-width space, makes a different name. A position or a
   workshop that's entered once in each of two spellings counts as two.
 - The first mistake that's found in a sheet is reported with its line, and no odds are printed. A

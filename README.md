@@ -63,6 +63,11 @@ above it. A line of spaces is blank, and a comment isn't. But **with no blank li
 belongs to the workshop above**, even if it was meant for the next, or for one that's commented out.
 So leave a blank line before each workshop.
 
+`#` is only for comments on lines of their own, so it's a mistake in the name of a position or a
+workshop. A comment with words before "too tall for:" or "protected:", in any letter case, is a
+mistake too, since that line may have run into it. A line that's simply commented out, such as
+`# too tall for: A`, stays a comment.
+
 ## Protecting workshops
 
 Tall pots fit few positions, and neighbors who could go anywhere may take those first. So the
@@ -199,8 +204,8 @@ Only tested:
 - Splitting the sheet into lines, telling which are comments, tidying and matching names, accepting
   a good sheet, and naming the mistake in a bad one. Random sheets of up to eight workshops have to
   read back as they were written. With a line break added or removed, they have to be refused or
-  keep everyone's wishes. That doesn't hold for every sheet: **a line that runs into a comment, or
-  that wraps just before a `#`, can be lost without warning**, even a "too tall for" line.
+  keep everyone's wishes. A blank line or a `#` is tried at every place in them too. But **a line
+  that runs into a comment with no words counts as commented out**, even a "too tall for" line.
 - The digits. The value of a fraction is checked for every chance that can come up, and an average
   and its decimals for every value up to just past 2. A percentage is checked on samples.
 - That the report and the one-page summary print each count and verdict in the right row and column,

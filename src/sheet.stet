@@ -14,7 +14,7 @@ pub table Heading | words: Str {
 
 pub type Problem =
   | stray_line_break
-  | position_as_comment(Text)
+  | hidden_in_comment(Heading)
   | limit_in_name
   | protection_in_name
   | unknown_heading
@@ -26,6 +26,7 @@ pub type Problem =
   | parted_from_workshop
   | blank_name
   | unprintable_name
+  | hash_in_name
   | named_twice(Text)
   | unknown_position(Text)
   | bad_need
@@ -36,8 +37,8 @@ pub data Mistake { line: Int, problem: Problem }
 pub fn Problem.message(self) -> Text {
   match self {
     :stray_line_break => "this line has an unusual line break in it, so retype that with Enter"
-    :position_as_comment(name) => {
-      "\"{name}\" is a position, so put it on the same line as its list, or reword this comment"
+    :hidden_in_comment(heading) => {
+      "\"{heading.words}:\" is inside a comment, so put it on a line of its own, or reword the comment"
     }
     :limit_in_name => `"too tall for:" has to be on a line of its own`
     :protection_in_name => {
@@ -57,6 +58,9 @@ pub fn Problem.message(self) -> Text {
     }
     :blank_name => "a name is blank"
     :unprintable_name => "a name has a control character in it"
+    :hash_in_name => {
+      `a name can't contain "#", so take that out, and put any comment on a line of its own`
+    }
     :named_twice(name) => "\"{name}\" is named twice"
     :unknown_position(name) => "the kiln has no position called \"{name}\""
     :bad_need => "expected a whole number from 1 to {Int.max_value()}"
@@ -80,9 +84,7 @@ pub fn read(text: Str) -> Kiln {
     entries_of(text) returns entries and are_together(entries, lines_of(text))
   }
 
-  kiln = kiln_from(entries_of(text))
-  check_comments(text, kiln.positions)
-  kiln
+  kiln_from(entries_of(text))
 }
 
 // Only a "workshop:" line has a blank line anywhere between it and the entry before.
@@ -96,18 +98,6 @@ spec fn are_together(entries: [Entry], lines: [Str]) -> Bool {
 spec fn has_blank(lines: [Str], above: Int, below: Int) -> Bool {
   any index in 0..lines.size {
     above < index + 1 < below and unicode.trim(lines[index]).is_empty()
-  }
-}
-
-// If a position has a name like "#1", a list that runs on to another line can look like a comment.
-fn check_comments(text: Str, positions: [Text]) {
-  keys = Set.of(positions.map(name => unicode.name_key(name)))
-  for index, line in text.lines() {
-    (first, _) = line.cut(',')
-    name = tidied(first)
-    if name.starts_with("#") and keys.has(unicode.name_key(name)) {
-      fail Mistake { line: index + 1, problem: :position_as_comment(name) }
-    }
   }
 }
 
@@ -212,7 +202,10 @@ fn entries_of(text: Str) -> List<Entry> {
       continue
     }
 
-    if line.starts_with("#") { continue }
+    if line.starts_with("#") {
+      hidden = heading_hidden_in(line) else continue
+      fail Mistake { line: index + 1, problem: :hidden_in_comment(hidden) }
+    }
 
     unknown = Mistake { line: index + 1, problem: :unknown_heading }
     (words, some(value)) = line.cut(':') else fail unknown
@@ -240,6 +233,20 @@ fn is_line_break(char: Char) -> Bool {
 
 // No other check notices if an optional line runs into the workshop's name.
 fn hides(name: Str, optional: Heading) -> Bool { unicode.name_key(name).contains(optional.words) }
+
+// Nor if it runs into a comment. A line that's simply commented out has its heading at the first
+// word, so this looks from the second letter on.
+fn heading_hidden_in(comment: Str) -> Heading? {
+  if not comment.has(':') { return none }
+
+  key = unicode.name_key(tidied(comment)).replace(" :", ":")
+  (_, words) =
+    unicode.split_prefix_where(key, char => not (unicode.is_letter(char) or unicode.is_digit(char)))
+  (first, _) = try words.decode_char(0)
+  [Heading.too_tall_for, :protected].first_where(
+    optional => words[first.utf8_size()..].contains("{optional.words}:")
+  )
+}
 
 fn read_workshop(
   title: Entry,
@@ -424,6 +431,8 @@ fn name_in(entry: Entry, typed: Str) -> Text {
   if name.char_list().any(char => char.is_unsafe_to_print()) {
     fail entry.mistake(:unprintable_name)
   }
+
+  if name.has('#') { fail entry.mistake(:hash_in_name) }
 
   name
 }

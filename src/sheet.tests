@@ -6,17 +6,17 @@ const start = "positions: a, b\nworkshop: Lan\n"
 test "a sheet gives the positions, and each workshop's wishes" {
   kiln = read("""
     # The March firing
-    positions: Cửa lò, Giữa, Shelf #3
+    positions: Cửa lò, Giữa, Shelf 3
 
     workshop: Nhà Lan
       too tall for: Giữa
-      prefers: Shelf #3, Giữa, Cửa lò
+      prefers: Shelf 3, Giữa, Cửa lò
       needs: 2
     Workshop: Bình, and sons
       Needs : 1
       prefers:
     """)
-  expect kiln.positions == ["Cửa lò", "Giữa", "Shelf #3"]
+  expect kiln.positions == ["Cửa lò", "Giữa", "Shelf 3"]
   expect kiln.workshops == [
     Workshop.new("Nhà Lan", 2, [2, 0], Set.of([Position(1)])),
     Workshop.new("Bình, and sons", 1, [], Set()),
@@ -92,11 +92,17 @@ test "an unusual line break can't hide a line in a comment or a name" {
   expect mistake_in("{start}{hidden}{wishes}{hidden}") == none
 }
 
-test "a position that's moved to the next line isn't lost as a comment" {
+test "a name can't have a # in it, so a list that wraps can't be lost as a comment" {
   wishes = "positions: #1, #2\nworkshop: Lan\nneeds: 1\nprefers: #1, #2\n"
-  expect mistake_in("{wishes}too tall for:\n  #1, #2") == (6, :position_as_comment("#1"))
-  expect mistake_in("{wishes}too tall for: #2\n  #1") == (6, :position_as_comment("#1"))
-  expect mistake_in("{wishes}#1 is the low one, by the door\n# #2\n#3") == none
+  expect mistake_in("{wishes}too tall for:\n  #1, #2") == (1, :hash_in_name)
+  expect mistake_in("{wishes}too tall for: #2\n  #1") == (1, :hash_in_name)
+  expect mistake_in("positions: a\nworkshop: Tổ #2") == (2, :hash_in_name)
+  expect mistake_in("{start}prefers: a # the front") == (3, :hash_in_name)
+}
+
+test "the mistake says which line has run into a comment" {
+  expect mistake_in("{start}# jars too tall for: a") == (3, :hidden_in_comment(:too_tall_for))
+  expect mistake_in("{start}# agreed protected: yes") == (3, :hidden_in_comment(:protected))
 }
 
 test "a height limit that's typed beside a workshop's name isn't lost in that name" {
