@@ -97,6 +97,54 @@ test "a # can't hide part of the sheet, or add to it" with scenarios {
   with_tool(() => expect_refused(input, "--drawn Lan", line))
 }
 
+test "a decimal comma doesn't make two shelves of one" with scenarios {
+  wishes = "needs: 1\nprefers: Kệ 1,5 m\n"
+  input = "positions: Kệ 1,5 m\n\nworkshop: Lan\n{wishes}\nworkshop: Bình\n{wishes}"
+  with_tool(() => expect_refused(input, "--brief", line: 1))
+}
+
+test "other commas, comments and blank lines are read as usual" with scenarios {
+  input = """
+    # Firing #3, in March
+    positions: Kệ 1,Kệ 2, Kệ 1.5 m
+
+
+    workshop: Lan
+    # small bowls this time
+    needs: 2
+    prefers: Kệ 1,Kệ 2,Kệ 1.5 m
+    # too tall for: Kệ 1
+
+    # workshop: Tuấn
+    # needs: 1
+    # prefers: Kệ 1
+    # protected: yes
+
+    workshop: Tổ 1,2
+    needs: 2
+    prefers: Kệ 1, Kệ 1.5 m, Kệ 2
+    # big jars, too tall for the second shelf
+    too tall for: Kệ 2
+
+
+    """
+  stdout = """
+    HOW OFTEN, IN TEN FIRINGS
+
+    Workshop  Needs  Top choice  Nothing  Short, straight  Short, back-and-forth
+    Lan       2      5 in 10     never    5 in 10          never
+    Tổ 1,2    2      5 in 10     never    5 in 10          always
+
+    The better way for each workshop, by its own ranking:
+      Lan     back-and-forth
+      Tổ 1,2  straight
+
+    """
+  with_tool(() => {
+    expect run_command("- --brief", input: input) == CommandResult { stdout }
+  })
+}
+
 test "a wrong command line or a missing file exits with 2" with scenarios {
   with_tool(() => {
     expect run_command("absent")
