@@ -219,6 +219,25 @@ test "names are checked" {
   expect mistake_in("{start}needs: 1\nprefers: a\nworkshop: LAN") == (5, :named_twice("LAN"))
 }
 
+test "in every list, a comma separates two names unless it has a digit on both sides" {
+  (left, is_digit_left) =
+    each(("0", true), ("Kệ 19", true), ("1 ", false), ("Kệ", false), ("/", false), ("²", false))
+  (right, is_digit_right) =
+    each(("9", true), ("05 m", true), (" 5", false), ("Kệ 2", false), (":", false), ("٣", false))
+  at = each(0, 3, 4)
+  var lines: List<Text> = [
+    "positions: @", "workshop: Tổ 1,2", "needs: 1", "prefers: @", "too tall for: @",
+  ]
+  lines[at] = lines[at].replace("@", "x,{left},{right},y")
+  text = lines.join("\n").replace("@", "x, {left}, {right}, y")
+  if is_digit_left and is_digit_right {
+    expect line_refused(text) == at + 1
+  } else {
+    expect read(text).positions == ["x", left.trim(), right.trim(), "y"]
+    expect read(text).workshops[0].too_tall_for.size == 4
+  }
+}
+
 test "a need is a whole number, from one up" {
   need = each("", "0", "-1", "1.5", "two", "9223372036854775808")
   expect mistake_in("{start}needs: {need}") == (3, :bad_need)
