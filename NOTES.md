@@ -37,7 +37,7 @@
 - A need is at least 1, so a workshop that sits a firing out is left off the sheet. A need may be
   more than the kiln holds, and `prefers` may be empty.
 - The lines under a `workshop:` line can come in any order, but each only once. No list may name a
-  position twice, so a ranking has no ties. A position's name can't have a comma in it.
+  position twice, so a ranking has no ties.
 - A line ends with LF or CR LF. Any other line break inside a line, such as a lone CR or U+2028, is
   a mistake, since it could hide a `too tall for` line in a comment or a name.
 - `protected:` takes `yes` or `no`, in any letter case. Any other value, even a blank, is a mistake.

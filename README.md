@@ -68,6 +68,10 @@ workshop. A comment with words before "too tall for:" or "protected:", in any le
 mistake too, since that line may have run into it. A line that's simply commented out, such as
 `# too tall for: A`, stays a comment.
 
+In a list of positions, a comma with a digit, 0 to 9, directly on both sides is a mistake. So write
+`Kệ 1.5 m` for `Kệ 1,5 m`, and `1, 2, 3` for `1,2,3`. **Every other comma in a list separates two
+names**, so `Kệ 1,Kệ 2` is two positions, and so is `Kệ trên, bên trái`.
+
 ## Protecting workshops
 
 Tall pots fit few positions, and neighbors who could go anywhere may take those first. So the

@@ -27,6 +27,7 @@ pub type Problem =
   | blank_name
   | unprintable_name
   | hash_in_name
+  | decimal_comma
   | named_twice(Text)
   | unknown_position(Text)
   | bad_need
@@ -60,6 +61,9 @@ pub fn Problem.message(self) -> Text {
     :unprintable_name => "a name has a control character in it"
     :hash_in_name => {
       `a name can't contain "#", so take that out, and put any comment on a line of its own`
+    }
+    :decimal_comma => {
+      `a comma is between two digits, so write a decimal as "1.5", or two names as "1, 5"`
     }
     :named_twice(name) => "\"{name}\" is named twice"
     :unknown_position(name) => "the kiln has no position called \"{name}\""
@@ -400,6 +404,7 @@ fn names_in(entry: Entry) -> List<Text> {
 
   var names = List<Text>(), keys = Set<Text>()
   if entry.value.is_empty() { return names }
+  if has_decimal_comma(entry.value) { fail entry.mistake(:decimal_comma) }
 
   for typed in entry.value.split(',') {
     invariant _rest.remaining() == entry.value.parts(',')[names.size..]
@@ -415,6 +420,15 @@ fn names_in(entry: Entry) -> List<Text> {
   }
 
   names
+}
+
+// Splitting "Kệ 1,5 m" would make two positions of one.
+fn has_decimal_comma(list: [u8]) -> Bool {
+  for at in 1..list.size - 1 {
+    if list[at] == ',' and list[at - 1].is_digit() and list[at + 1].is_digit() { return true }
+  }
+
+  false
 }
 
 spec fn are_different(names: [Text]) -> Bool {

@@ -211,6 +211,8 @@ test "a blank line is refused if it parts a line from its workshop, and only the
 test "names are checked" {
   expect mistake_in("positions: a, A") == (1, :named_twice("A"))
   expect mistake_in("positions: a,, b") == (1, :blank_name)
+  expect mistake_in("positions: 1,2") == (1, :decimal_comma)
+  expect mistake_in("positions: 1,2,3") == (1, :decimal_comma)
   expect mistake_in("positions: a\u{1b}[2J") == (1, :unprintable_name)
   expect mistake_in("positions: a\nworkshop:") == (2, :blank_name)
   expect mistake_in("{start}prefers: a, b, a") == (3, :named_twice("a"))
@@ -231,7 +233,7 @@ test "in every list, a comma separates two names unless it has a digit on both s
   lines[at] = lines[at].replace("@", "x,{left},{right},y")
   text = lines.join("\n").replace("@", "x, {left}, {right}, y")
   if is_digit_left and is_digit_right {
-    expect line_refused(text) == at + 1
+    expect mistake_in(text) == (at + 1, :decimal_comma)
   } else {
     expect read(text).positions == ["x", left.trim(), right.trim(), "y"]
     expect read(text).workshops[0].too_tall_for.size == 4
