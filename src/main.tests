@@ -145,6 +145,60 @@ test "other commas, comments and blank lines are read as usual" with scenarios {
   })
 }
 
+test "an invisible character doesn't make two shelves of one" with scenarios {
+  input = "positions: A, A\u{200b}\n\nworkshop: Lan\nneeds: 1\nprefers: A\n"
+    + "\nworkshop: Bình\nneeds: 1\nprefers: A\u{200b}\n"
+  with_tool(() => expect_refused(input, "--drawn Lan Bình", line: 1))
+}
+
+test "names that look the same match, and are printed as they were declared" with scenarios {
+  input = """
+    positions: Đáy, Dáy, Giữa, Nóc lò
+
+    workshop: Đức
+    needs: 2
+    prefers: Nóc lò, \u{d0}áy, Giữa\u{200b}
+    too tall for: Nóc \u{200b} lò
+
+    workshop: Lan
+    needs: 2
+    prefers: \u{f0}áy, Gi\u{ad}ữa, Dáy, Nóc lò
+    """
+  stdout = """
+    WITH STRAIGHT TURNS
+    Round 1
+      Đức takes Đáy
+      Lan takes Giữa
+    Round 2
+      Đức stops with 1 of 2
+      Lan takes Dáy
+
+    Position  Workshop
+    Đáy       Đức
+    Dáy       Lan
+    Giữa      Lan
+    Nóc lò    (empty)
+
+    WITH BACK-AND-FORTH TURNS
+    Round 1
+      Đức takes Đáy
+      Lan takes Giữa
+    Round 2
+      Lan takes Dáy
+      Đức stops with 1 of 2
+
+    Position  Workshop
+    Đáy       Đức
+    Dáy       Lan
+    Giữa      Lan
+    Nóc lò    (empty)
+
+    """
+  with_tool(() => {
+    expect run_command("- --drawn \u{d0}ức Lan\u{200b}", input: input) == CommandResult { stdout }
+  })
+}
+
 test "a wrong command line or a missing file exits with 2" with scenarios {
   with_tool(() => {
     expect run_command("absent")
