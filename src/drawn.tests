@@ -7,6 +7,12 @@ test "a name matches whatever its case, its spacing and the way its accents were
   expect order_named(["TUẤN", " lan\t", "Bi\u{300}nh", "Hương"]) == [3, 0, 1, 2]
 }
 
+test "a name matches regardless of invisible characters, so it can't be drawn twice" {
+  expect order_named(["Tu\u{ad}ấn", "\u{feff}Lan", "Bình \u{200b}", "Hương\u{200e}"])
+    == [3, 0, 1, 2]
+  expect order_named(["Lan", "Lan\u{200b}"]) fails :repeated("Lan\u{200b}", "Lan")
+}
+
 test "the first unknown or repeated name is the mistake, even if a workshop is left out" {
   expect order_named(["Lan", "Binh", "Lan"]) fails :unknown("Binh")
   expect order_named(["Lan", "LAN", "Binh"]) fails :repeated("LAN", "Lan")
