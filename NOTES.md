@@ -27,6 +27,7 @@
 13. Each figure on the one-page summary comes from the same exact chance that the report gives, with
     protection or without.
 14. A workshop never gets a line that a blank line parts from it.
+15. Names that differ only by invisible characters, or by Ð for Đ, are one name everywhere.
 
 ## Other rules
 - A workshop that has enough, or has nothing left that it may take, passes. The others keep their
@@ -44,8 +45,10 @@
 - A workshop's name can't contain "too tall for" or "protected", in any letter case.
 - In a comment, any letter or digit before "too tall for:" or "protected:" counts as a word, however
   that heading is spaced. Marks alone don't, so `## too tall for: A` is simply commented out.
-- An invisible character, such as a zero-width space, makes a different name. A position or a
-  workshop that's entered once in each of two spellings counts as two.
+- An invisible character doesn't part a comma from a digit, or hide "too tall for" or "protected" in
+  a name or a comment. A line or a list that has nothing else is a mistake, and isn't taken as empty.
+- A name on the sheet can't have a control character or a mark that changes the direction of text.
+  After `--drawn`, such a mark is ignored like any other invisible character.
 - The first mistake that's found in a sheet is reported with its line, and no odds are printed. A
   sheet that isn't UTF-8 is refused as a whole, with no line.
 - Ranks in the report, such as "top 2", leave out the positions that the pots are too tall for.

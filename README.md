@@ -54,8 +54,13 @@ A UTF-8 text file lists the kiln's positions, and then one to eight workshops.
 
 `prefers` goes from best to worst, and **a workshop never takes a position that it didn't list**.
 `too tall for` is optional, and overrules `prefers`. `protected` is `yes` or `no`, and no line means
-no. In names, case and extra spaces don't matter, but accents do, and so does the letter that
-they're on: **"Hòa" and "Hoà" are different names**.
+no.
+
+In names, on the sheet and after `--drawn`, case and extra spaces don't matter. Nor do invisible
+characters (those that Unicode calls default-ignorable), so a name with nothing visible is blank. Ð
+(U+00D0) and ð match Đ and đ, and never D or d. **Other look-alikes make different names**, such as
+a Latin A and a Cyrillic А. Accents matter, and so does the letter that they're on: **"Hòa" and
+"Hoà" are different names**. A name is printed as it was declared.
 
 Keep a workshop's lines together, under its `workshop:` line. A `needs`, `prefers`, `too tall for`
 or `protected` line is a mistake if a blank line comes anywhere between it and the `workshop:` line

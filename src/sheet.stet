@@ -25,10 +25,12 @@ pub type Problem =
   | missing(Heading)
   | parted_from_workshop
   | blank_name
+  | invisible_name
   | unprintable_name
   | hash_in_name
   | decimal_comma
   | named_twice(Text)
+  | look_alike(Text)
   | unknown_position(Text)
   | bad_need
   | bad_protection
@@ -58,6 +60,7 @@ pub fn Problem.message(self) -> Text {
         + "workshop with no blank line between, or delete it"
     }
     :blank_name => "a name is blank"
+    :invisible_name => "a name is blank but for invisible characters, so retype it or delete it"
     :unprintable_name => "a name has a control character in it"
     :hash_in_name => {
       `a name can't contain "#", so take that out, and put any comment on a line of its own`
@@ -66,6 +69,10 @@ pub fn Problem.message(self) -> Text {
       `a comma is between two digits, so write a decimal as "1.5", or two names as "1, 5"`
     }
     :named_twice(name) => "\"{name}\" is named twice"
+    :look_alike(name) => {
+      "\"{name}\" is named twice, since an invisible character or \u{d0} for Đ doesn't make a new "
+        + "name, so delete or rename one of them"
+    }
     :unknown_position(name) => "the kiln has no position called \"{name}\""
     :bad_need => "expected a whole number from 1 to {Int.max_value()}"
     :bad_protection => `expected "yes" or "no"`
@@ -148,7 +155,9 @@ fn kiln_from(entries: [Entry]) -> Kiln {
     name = name_in(title, title.value)
     if hides(name, :too_tall_for) { fail title.mistake(:limit_in_name) }
     if hides(name, :protected) { fail title.mistake(:protection_in_name) }
-    if not keys.add(unicode.name_key(name)) { fail title.mistake(:named_twice(name)) }
+    if not keys.add(key_of(name)) {
+      fail title.mistake(repeat_of(name, workshops.map(workshop => workshop.name)))
+    }
 
     end = 1 + (rest[1..].find_where(entry => entry.heading is :workshop) else rest.size - 1)
     workshops.push(read_workshop(title, name, rest[1..end], positions))
@@ -197,7 +206,7 @@ fn entries_of(text: Str) -> List<Entry> {
     }
 
     line = unicode.trim(untrimmed)
-    if line.char_list().any(is_line_break) {
+    if line.chars.any(is_line_break) {
       fail Mistake { line: index + 1, problem: :stray_line_break }
     }
 
@@ -236,14 +245,14 @@ fn is_line_break(char: Char) -> Bool {
 }
 
 // No other check notices if an optional line runs into the workshop's name.
-fn hides(name: Str, optional: Heading) -> Bool { unicode.name_key(name).contains(optional.words) }
+fn hides(name: Str, optional: Heading) -> Bool { key_of(name).contains(optional.words) }
 
 // Nor if it runs into a comment. A line that's simply commented out has its heading at the first
 // word, so this looks from the second letter on.
 fn heading_hidden_in(comment: Str) -> Heading? {
   if not comment.has(':') { return none }
 
-  key = unicode.name_key(tidied(comment)).replace(" :", ":")
+  key = key_of(tidied(comment)).replace(" :", ":")
   (_, words) =
     unicode.split_prefix_where(key, char => not (unicode.is_letter(char) or unicode.is_digit(char)))
   (first, _) = try words.decode_char(0)
@@ -271,7 +280,7 @@ fn read_workshop(
       every name_given in names {
         every position in result.ranking {
           position < positions.names.size
-            and unicode.name_key(positions.names[position]) != unicode.name_key(name_given)
+            and key_of(positions.names[position]) != key_of(name_given)
         }
       }
     }
@@ -303,8 +312,7 @@ fn read_workshop(
       if seen.heading is :too_tall_for and names_in(seen) returns names {
         every name_given in names {
           every position in 0..positions.names.size {
-            too_tall_for.has(position)
-              or unicode.name_key(positions.names[position]) != unicode.name_key(name_given)
+            too_tall_for.has(position) or key_of(positions.names[position]) != key_of(name_given)
           }
         }
       }
@@ -364,7 +372,7 @@ fn protection_in(entry: Entry) -> Bool {
 type Positions { names: List<Text>, by_key: Map<Text, Position> }
   claim are_different(@names)
   claim every key, position in @by_key {
-    position < @names.size and unicode.name_key(@names[position]) == key
+    position < @names.size and key_of(@names[position]) == key
   }
 
 fn Positions.read(entry: Entry) -> Positions {
@@ -374,7 +382,7 @@ fn Positions.read(entry: Entry) -> Positions {
   if names.is_empty() { fail entry.mistake(:no_positions) }
 
   var by_key = Map<Text, Position>()
-  for position, name in names { by_key[unicode.name_key(name)] = position }
+  for position, name in names { by_key[key_of(name)] = position }
   Positions { names, by_key }
 }
 
@@ -382,12 +390,12 @@ fn Positions.listed_in(self, entry: Entry) -> List<Position> {
   // Each name in the list stands for the position that has that name, and none is left out.
   claim if succeeds {
     names_in(entry) returns names and result.size == names.size and every at, position in result {
-      position < @names.size and unicode.name_key(@names[position]) == unicode.name_key(names[at])
+      position < @names.size and key_of(@names[position]) == key_of(names[at])
     }
   }
 
   names_in(entry).map(name => {
-    @by_key.get(unicode.name_key(name)) else fail entry.mistake(:unknown_position(name))
+    @by_key.get(key_of(name)) else fail entry.mistake(:unknown_position(name))
   })
 }
 
@@ -404,7 +412,7 @@ fn names_in(entry: Entry) -> List<Text> {
 
   var names = List<Text>(), keys = Set<Text>()
   if entry.value.is_empty() { return names }
-  if has_decimal_comma(entry.value) { fail entry.mistake(:decimal_comma) }
+  if has_decimal_comma(visible(entry.value)) { fail entry.mistake(:decimal_comma) }
 
   for typed in entry.value.split(',') {
     invariant _rest.remaining() == entry.value.parts(',')[names.size..]
@@ -412,10 +420,10 @@ fn names_in(entry: Entry) -> List<Text> {
       name_in(entry, entry.value.parts(',')[at]) returns tidy and name == tidy
     }
 
-    invariant are_different(names) and every name in names { keys.has(unicode.name_key(name)) }
+    invariant are_different(names) and every name in names { keys.has(key_of(name)) }
 
     name = name_in(entry, typed)
-    if not keys.add(unicode.name_key(name)) { fail entry.mistake(:named_twice(name)) }
+    if not keys.add(key_of(name)) { fail entry.mistake(repeat_of(name, names)) }
     names.push(name)
   }
 
@@ -433,19 +441,16 @@ fn has_decimal_comma(list: [u8]) -> Bool {
 
 spec fn are_different(names: [Text]) -> Bool {
   every at in 0..names.size {
-    every earlier in 0..at {
-      unicode.name_key(names[earlier]) != unicode.name_key(names[at])
-    }
+    every earlier in 0..at { key_of(names[earlier]) != key_of(names[at]) }
   }
 }
 
 fn name_in(entry: Entry, typed: Str) -> Text {
   name = tidied(typed)
   if name.is_empty() { fail entry.mistake(:blank_name) }
-  if name.char_list().any(char => char.is_unsafe_to_print()) {
-    fail entry.mistake(:unprintable_name)
-  }
+  if name.chars.any(char => char.is_unsafe_to_print()) { fail entry.mistake(:unprintable_name) }
 
+  if has_invisible(name) and key_of(name).is_empty() { fail entry.mistake(:invisible_name) }
   if name.has('#') { fail entry.mistake(:hash_in_name) }
 
   name
@@ -453,6 +458,31 @@ fn name_in(entry: Entry, typed: Str) -> Text {
 
 fn tidied(typed: Str) -> Text { unicode.words(typed).join(" ") }
 
-pub fn is_same_name(a: Str, b: Str) -> Bool {
-  unicode.name_key(tidied(a)) == unicode.name_key(tidied(b))
+pub fn is_same_name(a: Str, b: Str) -> Bool { key_of(tidied(a)) == key_of(tidied(b)) }
+
+// Tidied names are compared by this key. It leaves out case, invisible characters and the way that
+// accents were typed, and has đ for the Icelandic ð, whose capital looks just like Đ.
+fn key_of(name: Str) -> Text {
+  // Invisible characters go first, since one can stand between two spaces or two accents.
+  key = if has_invisible(name) {
+    unicode.name_key(tidied(visible(name)))
+  } else {
+    unicode.name_key(name)
+  }
+
+  if key.contains("\u{f0}") { key.replace("\u{f0}", "đ") } else { key }
+}
+
+fn has_invisible(text: Str) -> Bool {
+  not text.is_ascii() and text.chars.any(char => unicode.is_default_ignorable(char))
+}
+
+fn visible(text: Str) -> Text {
+  unicode.split_where(text, char => unicode.is_default_ignorable(char)).join("")
+}
+
+// If the two spellings look the same, the sheet's writer needs to be told why they're one name.
+fn repeat_of(name: Str, earlier: [Text]) -> Problem {
+  is_plain = earlier.any(other => unicode.name_key(other) == unicode.name_key(name))
+  if is_plain { :named_twice(name) } else { :look_alike(name) }
 }

@@ -210,7 +210,9 @@ test "a blank line is refused if it parts a line from its workshop, and only the
 
 test "names are checked" {
   expect mistake_in("positions: a, A") == (1, :named_twice("A"))
+  expect mistake_in("positions: a, A\u{200b}") == (1, :look_alike("A\u{200b}"))
   expect mistake_in("positions: a,, b") == (1, :blank_name)
+  expect mistake_in("positions: a, \u{200b}") == (1, :invisible_name)
   expect mistake_in("positions: 1,2") == (1, :decimal_comma)
   expect mistake_in("positions: 1,2,3") == (1, :decimal_comma)
   expect mistake_in("positions: a\u{1b}[2J") == (1, :unprintable_name)
@@ -219,6 +221,7 @@ test "names are checked" {
   expect mistake_in("{start}prefers: c") == (3, :unknown_position("c"))
   expect mistake_in("{start}too tall for: c") == (3, :unknown_position("c"))
   expect mistake_in("{start}needs: 1\nprefers: a\nworkshop: LAN") == (5, :named_twice("LAN"))
+  expect mistake_in("{whole}workshop: L\u{ad}an") == (5, :look_alike("L\u{ad}an"))
 }
 
 // Both ends of each range of Unicode's default-ignorable characters, and the commonest inside them,
