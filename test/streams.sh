@@ -13,4 +13,8 @@ if [ -c /dev/full ]; then
   "$PROGRAM" sheet > /dev/full 2> errors || code=$?
   [ "$code" = 3 ]
   grep -q 'output was lost' errors
+
+  code=0
+  "$PROGRAM" --help > /dev/full 2> errors || code=$?
+  [ "$code" = 3 ]
 fi
