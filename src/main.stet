@@ -33,7 +33,11 @@ data Options {
 Options is cli.Cli { sheet as "SHEET", names as "NAME" }
 
 fn main() -> u8 {
-  options = cli.read<Options>("kiln-lots") catch e { return cli.report(e) }
+  options = cli.read<Options>("kiln-lots", prints_help: false) catch e {
+    if e.reason is not :help { return cli.report(e) }
+    return print(e.help.map(line => "{line}\n").join(""))
+  }
+
   bytes = io.reader_or_stdin(options.sheet.path()).read_all() catch e {
     return io.report(2, "kiln-lots: {options.sheet}: {e.reason}")
   }
@@ -56,6 +60,11 @@ fn main() -> u8 {
     report(kiln)
   }
 
+  print(output)
+}
+
+// All output goes through here, so that losing any of it gives the same exit code.
+fn print(output: Str) -> u8 {
   io.write_stdout(output) catch e { return io.report(3, "kiln-lots: output was lost: {e}") }
 
   0
