@@ -1,10 +1,7 @@
 # Notes
 
 ## Open questions about the spec
-1. What should `--brief` say for a chance that rounds to 0 or 10 in 10, but isn't exactly that? Its
-   ticket asks for "never" and "always". But then a workshop that gets nothing in one firing of 24
-   would read that it never does, which breaks rule 7. So the rule is kept, and the page says "under
-   1 in 10" or "over 9 in 10". Are those the words that the village wants?
+None.
 
 ## Rules that must always hold
 1. No position is given twice in any order.

@@ -85,10 +85,10 @@ they could hold together, each taking only from its own ranking and no more than
 turn every workshop, protected or not, takes the best free position in its ranking after which the
 promise can still be kept. If there's none it takes nothing, so even the first lot may get nothing.
 
-**A protected workshop with a short list can be promised those very positions, so the village should
-agree to its list too.** If it lists only the best shelf, it can be sure of that shelf, whatever the
-lots say. And the promise is to the protected workshops together, so where there isn't room for them
-all, one of them can still go short.
+**The village should agree to a protected workshop's need as well as its list.** If it lists only
+the best shelf, it can be sure of that shelf, whatever the lots say. It may state any need, and with
+a large one it can take most of the kiln. And the promise is to the protected workshops together, so
+where there isn't room for them all, one of them can still go short.
 
 With Bình and Tuấn protected in the example, the report ends:
 
