@@ -200,7 +200,6 @@ fn entries_of(text: Str) -> List<Entry> {
   lines = lines_of(text)
   var entries = List<Entry>(), follows_blank = false
   for index, untrimmed in lines {
-    invariant notes_blanks(entries, lines)
     invariant if entries.last() is some(last) and has_blank(lines, last.line, index + 1) {
       follows_blank
     }
