@@ -43,7 +43,7 @@ None.
 - In a comment, any letter or digit before "too tall for:" or "protected:" counts as a word, however
   that heading is spaced. Marks alone don't, so `## too tall for: A` is simply commented out.
 - An invisible character doesn't part a comma from a digit, or hide "too tall for" or "protected" in
-  a name or a comment. A line or a list that has nothing else is a mistake, and isn't taken as empty.
+  a name or a comment. A line or a list that has nothing else is a mistake, and isn't empty.
 - A name on the sheet can't have a control character or a mark that changes the direction of text.
   After `--drawn`, such a mark is ignored like any other invisible character.
 - The first mistake that's found in a sheet is reported with its line, and no odds are printed. A

@@ -210,11 +210,12 @@ Proved:
 
 Only tested:
 
-- Splitting the sheet into lines, telling which are comments, tidying and matching names, accepting
-  a good sheet, and naming the mistake in a bad one. Random sheets of up to eight workshops have to
-  read back as they were written. With a line break added or removed, they have to be refused or
-  keep everyone's wishes. A blank line or a `#` is tried at every place in them too. But **a line
-  that runs into a comment with no words counts as commented out**, even a "too tall for" line.
+- Splitting the sheet into lines and numbering them, telling which are comments, tidying and
+  matching names, accepting a good sheet, and naming the mistake in a bad one. That includes the
+  rules for `#`, for decimal commas and for names that look the same. Random sheets of up to eight
+  workshops have to read back as they were written. With a line break added or removed, they have to
+  be refused or keep everyone's wishes. That doesn't hold for every sheet: **a line that runs into a
+  comment with no words counts as commented out**, even a "too tall for" line.
 - The digits. The value of a fraction is checked for every chance that can come up, and an average
   and its decimals for every value up to just past 2. A percentage is checked on samples.
 - That the report and the one-page summary print each count and verdict in the right row and column,

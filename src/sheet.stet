@@ -41,7 +41,8 @@ pub fn Problem.message(self) -> Text {
   match self {
     :stray_line_break => "this line has an unusual line break in it, so retype that with Enter"
     :hidden_in_comment(heading) => {
-      "\"{heading.words}:\" is inside a comment, so put it on a line of its own, or reword the comment"
+      "\"{heading.words}:\" is inside a comment, so put it on a line of its own, or reword "
+        + "the comment"
     }
     :limit_in_name => `"too tall for:" has to be on a line of its own`
     :protection_in_name => {
@@ -246,8 +247,8 @@ fn is_line_break(char: Char) -> Bool {
 // No other check notices if an optional line runs into the workshop's name.
 fn hides(name: Str, optional: Heading) -> Bool { key_of(name).contains(optional.words) }
 
-// Nor if it runs into a comment. A line that's simply commented out has its heading at the first
-// word, so this looks from the second letter on.
+// Finds an optional line that has run into a comment. A line that's simply commented out has its
+// heading at the comment's first letter, so the search starts just after that.
 fn heading_hidden_in(comment: Str) -> Heading? {
   if not comment.has(':') { return none }
 
@@ -328,6 +329,7 @@ fn read_workshop(
       }
     }
 
+    // A second "positions:" line belongs to no workshop, and is refused below.
     if entry.follows_blank and entry.heading is not :positions {
       fail entry.mistake(:parted_from_workshop)
     }
@@ -448,7 +450,6 @@ fn name_in(entry: Entry, typed: Str) -> Text {
   name = tidied(typed)
   if name.is_empty() { fail entry.mistake(:blank_name) }
   if name.chars.any(char => char.is_unsafe_to_print()) { fail entry.mistake(:unprintable_name) }
-
   if has_invisible(name) and key_of(name).is_empty() { fail entry.mistake(:invisible_name) }
   if name.has('#') { fail entry.mistake(:hash_in_name) }
 
