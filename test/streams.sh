@@ -10,7 +10,7 @@ grep -qE '^  1\. Cửa lò +1 +100\.0% +1 +100\.0%$' from_file
 
 # Whatever a command prints, it exits with 3 if that's lost.
 if [ -c /dev/full ]; then
-  for command in 'sheet' 'sheet --brief' 'sheet --drawn Lan' '--help' '-h' 'sheet --drawn --help'; do
+  for command in sheet 'sheet --brief' 'sheet --drawn Lan' --help -h 'sheet --drawn --help'; do
     "$PROGRAM" $command > printed
     [ -s printed ]
 
