@@ -136,26 +136,76 @@ test "a half goes upward" {
 // Lan gets nothing in one order of 24. Hương and Tuấn each get a full load in one, by one way.
 test "a rare thing isn't said never to happen, nor a likely one always" {
   text = """
-    positions: a, b, c, d
+    positions: Cửa, Đáy, Giữa, Nóc
+
     workshop: Lan
     needs: 1
-    prefers: c
+    prefers: Giữa
+
     workshop: Bình
     needs: 1
-    prefers: b, a, c, d
+    prefers: Đáy, Cửa, Giữa, Nóc
+
     workshop: Hương
     needs: 2
-    prefers: a, d, c, b
+    prefers: Cửa, Nóc, Giữa, Đáy
+
     workshop: Tuấn
     needs: 2
-    prefers: a, b, d
+    prefers: Cửa, Đáy, Nóc
     """
-  expect brief(sheet.read(text)).contains("""
+  expect brief(sheet.read(text)) == """
+    HOW OFTEN, IN TEN FIRINGS
+
     Workshop  Needs  Top choice    Nothing        Short, straight  Short, back-and-forth
     Lan       1      over 9 in 10  under 1 in 10  under 1 in 10    under 1 in 10
     Bình      1      8 in 10       never          never            never
     Hương     2      5 in 10       never          over 9 in 10     always
     Tuấn      2      5 in 10       never          always           over 9 in 10
 
-    """)
+    The better way for each workshop, by its own ranking:
+      Lan    no difference
+      Bình   no difference
+      Hương  straight
+      Tuấn   back-and-forth
+
+    """
+}
+
+test "the page warns a workshop whose better way leaves it short more often" {
+  text = """
+    positions: a, b, c, d, e, f
+
+    workshop: Lan
+    needs: 3
+    prefers: f, c, b, d, e
+
+    workshop: Bình
+    needs: 4
+    prefers: c, b, d, f, a, e
+
+    workshop: Hương
+    needs: 3
+    prefers: c
+
+    workshop: Tuấn
+    needs: 3
+    prefers: b, a
+    """
+  expect brief(sheet.read(text)) == """
+    HOW OFTEN, IN TEN FIRINGS
+
+    Workshop  Needs  Top choice  Nothing  Short, straight  Short, back-and-forth
+    Lan       3      always      never    9 in 10          always
+    Bình      4      5 in 10     never    always           always
+    Hương     3      5 in 10     5 in 10  always           always
+    Tuấn      3      8 in 10     never    always           always
+
+    The better way for each workshop, by its own ranking:
+      Lan    back-and-forth, but straight leaves it short less often
+      Bình   it depends: straight for its top 3, back-and-forth for its top 5
+      Hương  no difference
+      Tuấn   straight
+
+    """
 }

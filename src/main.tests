@@ -58,6 +58,27 @@ test "a mistake in the sheet exits with 1, and prints no odds" with scenarios {
   })
 }
 
+test "a mistake's message says what's wrong with the line" with scenarios {
+  lan = "positions: a, b\n\nworkshop: Lan\nneeds: 1\nprefers: a\n\n"
+  nine = List.filled_by(9, at => "\nworkshop: Tổ {at + 1}\nneeds: 1\nprefers: a\n").join("")
+  (input, message) = each<(Text, Text)>(
+    ("{lan}positions: c\n", `line 7: "positions:" was already given`),
+    (
+      "{lan}workshop: Bình prot\u{200b}ected: yes\nneeds: 1\nprefers: a\n",
+      `line 7: a workshop's name can't contain "protected", which goes on a line of its own`,
+    ),
+    (
+      "{lan}workshop: Bình too tall for: a\nneeds: 1\nprefers: a\n",
+      `line 7: "too tall for:" has to be on a line of its own`,
+    ),
+    ("positions: a\n{nine}", "line 35: at most 8 workshops can draw lots"),
+  )
+  with_tool(() => {
+    expect run_command(each("-", "- --brief"), input: input)
+      == CommandResult { exit_code: 1, stderr: "kiln-lots: {message}\n" }
+  })
+}
+
 // Runs the command on a sheet from standard input, which has to be refused at that line.
 fn expect_refused(input: Str, options: Str, line: Int) {
   refused = run_command("- {options}", input: input)
@@ -293,6 +314,16 @@ test "a draw that doesn't name each workshop once exits with 2, and prints nothi
   with_tool(() => {
     expect run_command("protected --drawn {names}")
       == CommandResult { exit_code: 2, stderr: "kiln-lots: --drawn: {message}\n" }
+  })
+}
+
+test "a workshop can't be drawn again under a name that looks the same" with scenarios {
+  input = "positions: a, b\n\nworkshop: Lan\nneeds: 1\nprefers: a\n"
+    + "\nworkshop: Đức\nneeds: 1\nprefers: b\n"
+  stderr = "kiln-lots: --drawn: \"Đức\" is named twice, the second time as \"\u{f0}ức\"\n"
+  with_tool(() => {
+    expect run_command("- --drawn Đức \u{f0}ức Mai", input: input)
+      == CommandResult { exit_code: 2, stderr }
   })
 }
 

@@ -203,14 +203,139 @@ test "grounds for envy are listed with their figures, or there are none" {
 }
 
 test "a chance that's one order short of certain isn't shown as 1.00" {
-  var text = "positions: a, b, c, d, e\n"
-  for id, prefers in ["d, c", "e, a, d, b", "c", "b, e", "b", "e, a"] {
-    text.add("workshop: w{id + 1}\nneeds: 1\nprefers: {prefers}\n")
-  }
+  text = """
+    positions: Cửa, Đáy, Giữa, Vách, Nóc
 
-  printed = report(sheet.read(text))
-  expect not printed.contains("(1.00)")
-  expect printed.contains("719/720 (>0.99)")
+    workshop: Lan
+    needs: 1
+    prefers: Vách, Giữa
+
+    workshop: Bình
+    needs: 1
+    prefers: Nóc, Cửa, Vách, Đáy
+
+    workshop: Hương
+    needs: 1
+    prefers: Giữa
+
+    workshop: Tuấn
+    needs: 1
+    prefers: Đáy, Nóc
+
+    workshop: Đức
+    needs: 1
+    prefers: Đáy
+
+    workshop: Mai
+    needs: 1
+    prefers: Nóc, Cửa
+    """
+  expect report(sheet.read(text)) == """
+    6 workshops, 5 positions, 720 equally likely choosing orders.
+
+    EACH WORKSHOP'S CHANCES
+
+    Lan needs 1                    straight   back-and-forth
+      1. Vách               119/120   99.2%  119/120   99.2%
+      2. Giữa                 1/720    0.1%    1/720    0.1%
+      -  Cửa (not listed)         0    0.0%        0    0.0%
+      -  Đáy (not listed)         0    0.0%        0    0.0%
+      -  Nóc (not listed)         0    0.0%        0    0.0%
+      Gets nothing            1/144    0.7%    1/144    0.7%
+
+    Bình needs 1                   straight   back-and-forth
+      1. Nóc                  11/24   45.8%    11/24   45.8%
+      2. Cửa                    1/2   50.0%      1/2   50.0%
+      3. Vách                 1/120    0.8%    1/120    0.8%
+      4. Đáy                      0    0.0%        0    0.0%
+      -  Giữa (not listed)        0    0.0%        0    0.0%
+      Gets nothing             1/30    3.3%     1/30    3.3%
+
+    Hương needs 1                  straight   back-and-forth
+      1. Giữa               719/720   99.9%  719/720   99.9%
+      -  Cửa (not listed)         0    0.0%        0    0.0%
+      -  Đáy (not listed)         0    0.0%        0    0.0%
+      -  Vách (not listed)        0    0.0%        0    0.0%
+      -  Nóc (not listed)         0    0.0%        0    0.0%
+      Gets nothing            1/720    0.1%    1/720    0.1%
+
+    Tuấn needs 1                   straight   back-and-forth
+      1. Đáy                    1/2   50.0%      1/2   50.0%
+      2. Nóc                   1/12    8.3%     1/12    8.3%
+      -  Cửa (not listed)         0    0.0%        0    0.0%
+      -  Giữa (not listed)        0    0.0%        0    0.0%
+      -  Vách (not listed)        0    0.0%        0    0.0%
+      Gets nothing             5/12   41.7%     5/12   41.7%
+
+    Đức needs 1                    straight   back-and-forth
+      1. Đáy                    1/2   50.0%      1/2   50.0%
+      -  Cửa (not listed)         0    0.0%        0    0.0%
+      -  Giữa (not listed)        0    0.0%        0    0.0%
+      -  Vách (not listed)        0    0.0%        0    0.0%
+      -  Nóc (not listed)         0    0.0%        0    0.0%
+      Gets nothing              1/2   50.0%      1/2   50.0%
+
+    Mai needs 1                    straight   back-and-forth
+      1. Nóc                  11/24   45.8%    11/24   45.8%
+      2. Cửa                    1/2   50.0%      1/2   50.0%
+      -  Đáy (not listed)         0    0.0%        0    0.0%
+      -  Giữa (not listed)        0    0.0%        0    0.0%
+      -  Vách (not listed)        0    0.0%        0    0.0%
+      Gets nothing             1/24    4.2%     1/24    4.2%
+
+    EACH POSITION'S CHANCES, WITH STRAIGHT TURNS
+    In how many orders it goes to each workshop, out of 720.
+
+    Position  Lan  Bình  Hương  Tuấn  Đức  Mai  (empty)  (total)
+    Cửa         0   360      0     0    0  360        0      720
+    Đáy         0     0      0   360  360    0        0      720
+    Giữa        1     0    719     0    0    0        0      720
+    Vách      714     6      0     0    0    0        0      720
+    Nóc         0   330      0    60    0  330        0      720
+
+    EACH POSITION'S CHANCES, WITH BACK-AND-FORTH TURNS
+    In how many orders it goes to each workshop, out of 720.
+
+    Position  Lan  Bình  Hương  Tuấn  Đức  Mai  (empty)  (total)
+    Cửa         0   360      0     0    0  360        0      720
+    Đáy         0     0      0   360  360    0        0      720
+    Giữa        1     0    719     0    0    0        0      720
+    Vách      714     6      0     0    0    0        0      720
+    Nóc         0   330      0    60    0  330        0      720
+
+    GROUNDS FOR ENVY
+    A workshop has grounds if a neighbor averages more of its top choices than it
+    does itself, counting no more than it needs. The grounds are clear if it is
+    nowhere ahead of that neighbor. Otherwise they are possible, and depend on how
+    much it values those choices.
+
+    With straight turns:
+      Workshop  Envies  Grounds   Of its  It gets         Neighbor gets
+      Lan       Hương   possible  top 2   143/144 (0.99)  719/720 (>0.99)
+      Bình      Lan     possible  top 3   29/30 (0.97)    119/120 (0.99)
+
+    With back-and-forth turns:
+      Workshop  Envies  Grounds   Of its  It gets         Neighbor gets
+      Lan       Hương   possible  top 2   143/144 (0.99)  719/720 (>0.99)
+      Bình      Lan     possible  top 3   29/30 (0.97)    119/120 (0.99)
+
+    THE TWO WAYS COMPARED
+
+                                      straight  back-and-forth
+    Workshops left short, on average         1               1
+    Positions left empty, on average         0               0
+    Cases of clear envy                      0               0
+    Cases of possible envy                   2               2
+
+    The better way for each workshop, by its own ranking:
+      Lan    no difference
+      Bình   no difference
+      Hương  no difference
+      Tuấn   no difference
+      Đức    no difference
+      Mai    no difference
+
+    """
 }
 
 test "the whole report follows the promise, and ends with what protection changes" {
@@ -420,4 +545,64 @@ test "the last section is there exactly when someone is protected, even if nothi
   expect not report(sheet.read(three)).contains("PROTECTION")
   expect report(sheet.read("{three}\nworkshop: Mai\nneeds: 1\nprefers:\nprotected: yes"))
     .contains("WHAT PROTECTION CHANGES\nProtected: Mai\nPositions promised: 0\n")
+}
+
+test "a lone workshop that fits nothing gets nothing, and the sheet can be typed loosely" {
+  text = "\u{feff}positions: Cửa lò, Nóc lò\r\n\r\nWorkshop: Bà  Tư\r\n  protected: YES\r\n"
+    + "  too tall for: NÓC LÒ\r\n## too tall for: Cửa lò\r\n  prefers: nóc lò\r\n  Needs : 2\r\n"
+  expect report(sheet.read(text)) == """
+    1 workshop, 2 positions, 1 choosing order.
+
+    EACH WORKSHOP'S CHANCES
+
+    Bà Tư needs 2              straight  back-and-forth
+      -  Cửa lò (not listed)  0    0.0%       0    0.0%
+      -  Nóc lò (too tall)    0    0.0%       0    0.0%
+      Gets fewer than 2       1  100.0%       1  100.0%
+      Gets nothing            1  100.0%       1  100.0%
+
+    EACH POSITION'S CHANCES, WITH STRAIGHT TURNS
+    In how many orders it goes to each workshop, out of 1.
+
+    Position  Bà Tư  (empty)  (total)
+    Cửa lò        0        1        1
+    Nóc lò        0        1        1
+
+    EACH POSITION'S CHANCES, WITH BACK-AND-FORTH TURNS
+    In how many orders it goes to each workshop, out of 1.
+
+    Position  Bà Tư  (empty)  (total)
+    Cửa lò        0        1        1
+    Nóc lò        0        1        1
+
+    GROUNDS FOR ENVY
+    A workshop has grounds if a neighbor averages more of its top choices than it
+    does itself, counting no more than it needs. The grounds are clear if it is
+    nowhere ahead of that neighbor. Otherwise they are possible, and depend on how
+    much it values those choices.
+
+    With straight turns: none.
+
+    With back-and-forth turns: none.
+
+    THE TWO WAYS COMPARED
+
+                                      straight  back-and-forth
+    Workshops left short, on average         1               1
+    Positions left empty, on average         2               2
+    Cases of clear envy                      0               0
+    Cases of possible envy                   0               0
+
+    The better way for each workshop, by its own ranking:
+      Bà Tư  no difference
+
+    WHAT PROTECTION CHANGES
+    Protected: Bà Tư
+    Positions promised: 0
+
+    Risk of going short        straight  back-and-forth
+      Bà Tư, with protection  1  100.0%       1  100.0%
+      Bà Tư, without          1  100.0%       1  100.0%
+
+    """
 }
