@@ -2,7 +2,7 @@
 
 import ./kiln { Kiln, WorkshopId }
 import ./lots
-import ./sheet { is_same_name }
+import ./name { is_same_name }
 
 pub type Problem = unknown(Text) | repeated(typed: Text, declared: Text) | left_out(Text)
 

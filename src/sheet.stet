@@ -2,6 +2,7 @@
 
 import unicode
 import ./kiln { Kiln, Need, Position, Workshop, max_workshops }
+import ./name { Name, visible }
 
 pub table Heading | words: Str {
   positions       | "positions"
@@ -117,7 +118,7 @@ fn kiln_from(entries: [Entry]) -> Kiln {
   // The kiln has the first line's positions, and a workshop for each "workshop:" line.
   claim if succeeds {
     entries.size > 0
-      and names_in(entries[0]) == result.positions
+      and names_in(entries[0]).map(name => name.text) == result.positions
       and result.workshops.size == titles_in(entries)
   }
 
@@ -138,7 +139,7 @@ fn kiln_from(entries: [Entry]) -> Kiln {
   if first.heading is not :positions { fail first.mistake(:no_positions) }
 
   positions = Positions.read(first)
-  var workshops = List<Workshop>(), keys = Set<Text>(), rest = entries[1..]
+  var workshops = List<Workshop>(), names = List<Name>(), rest = entries[1..]
   while rest.first() is some(title) {
     spec done = entries.size - rest.size
 
@@ -156,18 +157,17 @@ fn kiln_from(entries: [Entry]) -> Kiln {
     name = name_in(title, title.value)
     if hides(name, :too_tall_for) { fail title.mistake(:limit_in_name) }
     if hides(name, :protected) { fail title.mistake(:protection_in_name) }
-    if not keys.add(key_of(name)) {
-      fail title.mistake(repeat_of(name, workshops.map(workshop => workshop.name)))
-    }
+    if names.any(other => other.key == name.key) { fail title.mistake(repeat_of(name, names)) }
 
     end = 1 + (rest[1..].find_where(entry => entry.heading is :workshop) else rest.size - 1)
-    workshops.push(read_workshop(title, name, rest[1..end], positions))
+    workshops.push(read_workshop(title, name.text, rest[1..end], positions))
+    names.push(name)
     rest = rest[end..]
   }
 
   if workshops.is_empty() { fail first.mistake(:no_workshop) }
 
-  Kiln { positions: positions.names, workshops }
+  Kiln { positions: positions.names.map(name => name.text), workshops }
 }
 
 spec fn titles_in(entries: [Entry]) -> Int { entries.count(entry => entry.heading is :workshop) }
@@ -183,7 +183,7 @@ spec fn are_obeyed(entries: [Entry], workshops: [Workshop], positions: Positions
 spec fn obeys(workshop: Workshop, entry: Entry, positions: Positions) -> Bool {
   match entry.heading {
     :positions => false
-    :workshop => name_in(entry, entry.value) returns name and workshop.name == name
+    :workshop => name_in(entry, entry.value) returns name and workshop.name == name.text
     :needs => entry.value.to_int() == workshop.need
     :prefers => positions.listed_in(entry) returns listed
       and workshop.ranking == listed.filter(position => not workshop.too_tall_for.has(position))
@@ -245,14 +245,14 @@ fn is_line_break(char: Char) -> Bool {
 }
 
 // No other check notices if an optional line runs into the workshop's name.
-fn hides(name: Str, optional: Heading) -> Bool { key_of(name).contains(optional.words) }
+fn hides(name: Name, optional: Heading) -> Bool { name.key.contains(optional.words) }
 
 // Finds an optional line that has run into a comment. A line that's simply commented out has its
 // heading at the comment's first letter, so the search starts just after that.
 fn heading_hidden_in(comment: Str) -> Heading? {
   if not comment.has(':') { return none }
 
-  key = key_of(tidied(comment)).replace(" :", ":")
+  key = Name(comment).key.replace(" :", ":")
   (_, words) =
     unicode.split_prefix_where(key, char => not (unicode.is_letter(char) or unicode.is_digit(char)))
   (first, _) = try words.decode_char(0)
@@ -279,8 +279,7 @@ fn read_workshop(
     if succeeds and entry.heading is :too_tall_for and names_in(entry) returns names {
       every name_given in names {
         every position in result.ranking {
-          position < positions.names.size
-            and key_of(positions.names[position]) != key_of(name_given)
+          position < positions.names.size and positions.names[position].key != name_given.key
         }
       }
     }
@@ -312,7 +311,7 @@ fn read_workshop(
       if seen.heading is :too_tall_for and names_in(seen) returns names {
         every name_given in names {
           every position in 0..positions.names.size {
-            too_tall_for.has(position) or key_of(positions.names[position]) != key_of(name_given)
+            too_tall_for.has(position) or positions.names[position].key != name_given.key
           }
         }
       }
@@ -370,11 +369,9 @@ fn protection_in(entry: Entry) -> Bool {
 }
 
 // The kiln's positions, and a way to find one by its name.
-type Positions { names: List<Text>, by_key: Map<Text, Position> }
+type Positions { names: List<Name>, by_key: Map<Text, Position> }
   claim are_different(@names)
-  claim every key, position in @by_key {
-    position < @names.size and key_of(@names[position]) == key
-  }
+  claim every key, position in @by_key { position < @names.size and @names[position].key == key }
 
 fn Positions.read(entry: Entry) -> Positions {
   claim if succeeds { result.names == names_in(entry) }
@@ -383,7 +380,7 @@ fn Positions.read(entry: Entry) -> Positions {
   if names.is_empty() { fail entry.mistake(:no_positions) }
 
   var by_key = Map<Text, Position>()
-  for position, name in names { by_key[key_of(name)] = position }
+  for position, name in names { by_key[name.key] = position }
   Positions { names, by_key }
 }
 
@@ -391,17 +388,17 @@ fn Positions.listed_in(self, entry: Entry) -> List<Position> {
   // Each name in the list stands for the position that has that name, and none is left out.
   claim if succeeds {
     names_in(entry) returns names and result.size == names.size and every at, position in result {
-      position < @names.size and key_of(@names[position]) == key_of(names[at])
+      position < @names.size and @names[position].key == names[at].key
     }
   }
 
   names_in(entry).map(name => {
-    @by_key.get(key_of(name)) else fail entry.mistake(:unknown_position(name))
+    @by_key.get(name.key) else fail entry.mistake(:unknown_position(name.text))
   })
 }
 
 // Reads names that are separated by commas. There may be none, but no two may be the same.
-fn names_in(entry: Entry) -> List<Text> {
+fn names_in(entry: Entry) -> List<Name> {
   claim if succeeds and entry.value.is_empty() { result.is_empty() }
   claim if succeeds and not entry.value.is_empty() {
     result.size == entry.value.parts(',').size and every at, typed in entry.value.parts(',') {
@@ -411,7 +408,7 @@ fn names_in(entry: Entry) -> List<Text> {
 
   claim if succeeds { are_different(result) }
 
-  var names = List<Text>(), keys = Set<Text>()
+  var names = List<Name>(), keys = Set<Text>()
   if entry.value.is_empty() { return names }
   if has_decimal_comma(visible(entry.value)) { fail entry.mistake(:decimal_comma) }
 
@@ -421,10 +418,10 @@ fn names_in(entry: Entry) -> List<Text> {
       name_in(entry, entry.value.parts(',')[at]) returns tidy and name == tidy
     }
 
-    invariant are_different(names) and every name in names { keys.has(key_of(name)) }
+    invariant are_different(names) and every name in names { keys.has(name.key) }
 
     name = name_in(entry, typed)
-    if not keys.add(key_of(name)) { fail entry.mistake(repeat_of(name, names)) }
+    if not keys.add(name.key) { fail entry.mistake(repeat_of(name, names)) }
     names.push(name)
   }
 
@@ -440,49 +437,27 @@ fn has_decimal_comma(list: [u8]) -> Bool {
   false
 }
 
-spec fn are_different(names: [Text]) -> Bool {
+spec fn are_different(names: [Name]) -> Bool {
   every at in 0..names.size {
-    every earlier in 0..at { key_of(names[earlier]) != key_of(names[at]) }
+    every earlier in 0..at { names[earlier].key != names[at].key }
   }
 }
 
-fn name_in(entry: Entry, typed: Str) -> Text {
-  name = tidied(typed)
-  if name.is_empty() { fail entry.mistake(:blank_name) }
-  if name.chars.any(char => char.is_unsafe_to_print()) { fail entry.mistake(:unprintable_name) }
-  if has_invisible(name) and key_of(name).is_empty() { fail entry.mistake(:invisible_name) }
-  if name.has('#') { fail entry.mistake(:hash_in_name) }
+fn name_in(entry: Entry, typed: Str) -> Name {
+  name = Name(typed)
+  if name.text.is_empty() { fail entry.mistake(:blank_name) }
+  if name.text.chars.any(char => char.is_unsafe_to_print()) {
+    fail entry.mistake(:unprintable_name)
+  }
+
+  if name.key.is_empty() { fail entry.mistake(:invisible_name) }
+  if name.text.has('#') { fail entry.mistake(:hash_in_name) }
 
   name
 }
 
-fn tidied(typed: Str) -> Text { unicode.words(typed).join(" ") }
-
-pub fn is_same_name(a: Str, b: Str) -> Bool { key_of(tidied(a)) == key_of(tidied(b)) }
-
-// Tidied names are compared by this key. It leaves out case, invisible characters and the way that
-// accents were typed, and has đ for the Icelandic ð, whose capital looks just like Đ.
-fn key_of(name: Str) -> Text {
-  // Invisible characters go first, since one can stand between two spaces or two accents.
-  key = if has_invisible(name) {
-    unicode.name_key(tidied(visible(name)))
-  } else {
-    unicode.name_key(name)
-  }
-
-  if key.contains("\u{f0}") { key.replace("\u{f0}", "đ") } else { key }
-}
-
-fn has_invisible(text: Str) -> Bool {
-  not text.is_ascii() and text.chars.any(char => unicode.is_default_ignorable(char))
-}
-
-fn visible(text: Str) -> Text {
-  unicode.split_where(text, char => unicode.is_default_ignorable(char)).join("")
-}
-
 // If the two spellings look the same, the sheet's writer needs to be told why they're one name.
-fn repeat_of(name: Str, earlier: [Text]) -> Problem {
-  is_plain = earlier.any(other => unicode.name_key(other) == unicode.name_key(name))
-  if is_plain { :named_twice(name) } else { :look_alike(name) }
+fn repeat_of(name: Name, earlier: [Name]) -> Problem {
+  is_plain = earlier.any(other => other.is_plainly(name))
+  if is_plain { :named_twice(name.text) } else { :look_alike(name.text) }
 }

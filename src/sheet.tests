@@ -1,5 +1,6 @@
 import random
 import ./model { random_village, village_of }
+import ./name { is_same_name }
 
 const start = "positions: a, b\nworkshop: Lan\n"
 
