@@ -1,4 +1,6 @@
 import random
+import ./heading { Heading }
+import ./mistake { Problem }
 import ./model { random_village, village_of }
 import ./name { is_same_name }
 
