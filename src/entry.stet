@@ -1,7 +1,7 @@
 // Splits a sheet into its lines, and each line into a heading and a value.
 
 import unicode
-import ./heading { Heading, heading_hidden_in }
+import ./heading { Heading, hidden_in_comment }
 import ./mistake { Mistake, Problem }
 
 // A line that isn't blank or a comment.
@@ -37,14 +37,13 @@ pub fn entries_of(text: Str) -> List<Entry> {
     }
 
     if line.starts_with("#") {
-      hidden = heading_hidden_in(line) else continue
+      hidden = hidden_in_comment(line) else continue
       fail Mistake { line: index + 1, problem: :hidden_in_comment(hidden) }
     }
 
     unknown = Mistake { line: index + 1, problem: :unknown_heading }
     (words, some(value)) = line.cut(':') else fail unknown
-    key = unicode.name_key(words)
-    heading = Heading.all.first_where(known => known.words == key) else fail unknown
+    heading = Heading.from_words(words) else fail unknown
     entries.push(Entry { line: index + 1, heading, value: unicode.trim(value), follows_blank })
     follows_blank = false
   }

@@ -6,8 +6,7 @@ import ./kiln { max_workshops }
 pub type Problem =
   | stray_line_break
   | hidden_in_comment(Heading)
-  | limit_in_name
-  | protection_in_name
+  | hidden_in_name(Heading)
   | unknown_heading
   | no_positions
   | no_workshop
@@ -35,10 +34,10 @@ pub fn Problem.message(self) -> Text {
       "\"{heading.words}:\" is inside a comment, so put it on a line of its own, or reword "
         + "the comment"
     }
-    :limit_in_name => `"too tall for:" has to be on a line of its own`
-    :protection_in_name => {
+    :hidden_in_name(:protected) => {
       `a workshop's name can't contain "protected", which goes on a line of its own`
     }
+    :hidden_in_name(heading) => "\"{heading.words}:\" has to be on a line of its own"
     :unknown_heading => {
       "expected one of {Heading.all.map(heading => "\"{heading.words}:\"").join(", ")}"
     }

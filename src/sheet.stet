@@ -1,7 +1,7 @@
 // Builds the kiln from the sheet on which the village writes down its positions and its wishes.
 
 import ./entry { Entry, entries_of, has_blank, lines_of }
-import ./heading { hides }
+import ./heading { hidden_in_name }
 import ./kiln { Kiln, Need, Position, Workshop, max_workshops }
 import ./mistake { Mistake }
 import ./name { Name }
@@ -64,8 +64,7 @@ fn kiln_from(entries: [Entry]) -> Kiln {
     if workshops.size == max_workshops { fail title.mistake(:too_many_workshops) }
 
     name = name_in(title, title.value)
-    if hides(name, :too_tall_for) { fail title.mistake(:limit_in_name) }
-    if hides(name, :protected) { fail title.mistake(:protection_in_name) }
+    if hidden_in_name(name) is some(hidden) { fail title.mistake(:hidden_in_name(hidden)) }
     if names.any(other => other.key == name.key) { fail title.mistake(repeat_of(name, names)) }
 
     end = 1 + (rest[1..].find_where(entry => entry.heading is :workshop) else rest.size - 1)

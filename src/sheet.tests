@@ -110,7 +110,7 @@ test "the mistake says which line has run into a comment" {
 
 test "a height limit that's typed beside a workshop's name isn't lost in that name" {
   expect mistake_in("positions: a\nworkshop: Lan, too tall for: a\nneeds: 1\nprefers: a")
-    == (2, :limit_in_name)
+    == (2, :hidden_in_name(:too_tall_for))
 }
 
 // The text with one line break too many or too few, in every way. A break may also take the place
@@ -355,7 +355,7 @@ test "protection is a yes or a no, given once" {
 test "protection that's typed beside a workshop's name isn't lost in that name" {
   name = each("Lan protected: yes", "Lan (PROTECTED)", "Unprotected")
   expect mistake_in("positions: a\nworkshop: {name}\nneeds: 1\nprefers: a")
-    == (2, :protection_in_name)
+    == (2, :hidden_in_name(:protected))
   expect mistake_in("positions: Protected\nworkshop: Lan\nneeds: 1\nprefers: protected") == none
 }
 
