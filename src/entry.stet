@@ -17,7 +17,13 @@ pub fn Entry.mistake(self, take problem: Problem) -> Mistake { Mistake { line: @
 pub fn lines_of(text: Str) -> List<Str> { text.trim_prefix("\u{feff}").lines() }
 
 pub fn entries_of(text: Str) -> List<Entry> {
-  claim if succeeds { notes_blanks(result, lines_of(text)) }
+  // This is a step toward the blank-line rule, `sheet.are_together`.
+  claim if succeeds {
+    every at in 1..result.size {
+      result[at].follows_blank
+        or not has_blank(lines_of(text), result[at - 1].line, result[at].line)
+    }
+  }
 
   lines = lines_of(text)
   var entries = List<Entry>(), follows_blank = false
@@ -49,13 +55,6 @@ pub fn entries_of(text: Str) -> List<Entry> {
   }
 
   entries
-}
-
-// Every entry that a blank line parts from the one before says so.
-pub spec fn notes_blanks(entries: [Entry], lines: [Str]) -> Bool {
-  every at in 1..entries.size {
-    entries[at].follows_blank or not has_blank(lines, entries[at - 1].line, entries[at].line)
-  }
 }
 
 // Whether a line between those two is blank. Their numbers count from 1.

@@ -8,42 +8,17 @@ import ./name { Name }
 import ./name_list { Positions, name_in, names_in, repeat_of }
 
 pub fn read(text: Str) -> Kiln {
+  // The sheet is obeyed in full, or else refused.
+  claim if succeeds {
+    entries_of(text) returns entries and is_kiln_of(result, entries)
+  }
+
   // A workshop never gets a line that a blank line parts from it.
   claim if succeeds {
     entries_of(text) returns entries and are_together(entries, lines_of(text))
   }
 
-  kiln_from(entries_of(text))
-}
-
-// Only a "workshop:" line has a blank line anywhere between it and the entry before.
-spec fn are_together(entries: [Entry], lines: [Str]) -> Bool {
-  every at in 1..entries.size {
-    entries[at].heading is :workshop or not has_blank(lines, entries[at - 1].line, entries[at].line)
-  }
-}
-
-fn kiln_from(entries: [Entry]) -> Kiln {
-  // The kiln has the first line's positions, and a workshop for each "workshop:" line.
-  claim if succeeds {
-    entries.size > 0
-      and names_in(entries[0]).map(name => name.text) == result.positions
-      and result.workshops.size == titles_in(entries)
-  }
-
-  // Every other line is obeyed by the workshop that it stands under.
-  claim if succeeds {
-    Positions.read(entries[0]) returns positions
-      and are_obeyed(entries, result.workshops, positions)
-  }
-
-  // Only a "workshop:" line can follow a blank one.
-  claim if succeeds {
-    every at in 1..entries.size {
-      entries[at].heading is :workshop or not entries[at].follows_blank
-    }
-  }
-
+  entries = entries_of(text)
   first = entries.first() else fail Mistake { line: 1, problem: :no_positions }
   if first.heading is not :positions { fail first.mistake(:no_positions) }
 
@@ -55,9 +30,7 @@ fn kiln_from(entries: [Entry]) -> Kiln {
     invariant 1 <= done and rest == entries[done..]
     invariant workshops.size == titles_in(entries[..done])
     invariant are_obeyed(entries[..done], workshops, positions)
-    invariant every at in 1..done {
-      entries[at].heading is :workshop or not entries[at].follows_blank
-    }
+    invariant are_together(entries[..done], lines_of(text))
 
     if title.heading is :positions { fail title.mistake(:repeated(:positions)) }
     if title.heading is not :workshop { fail title.mistake(:no_workshop) }
@@ -69,6 +42,7 @@ fn kiln_from(entries: [Entry]) -> Kiln {
 
     end = 1 + (rest[1..].find_where(entry => entry.heading is :workshop) else rest.size - 1)
     workshops.push(read_workshop(title, name.text, rest[1..end], positions))
+    prove titles_in(entries[..done + end]) == titles_in(entries[..done]) + 1
     names.push(name)
     rest = rest[end..]
   }
@@ -76,6 +50,17 @@ fn kiln_from(entries: [Entry]) -> Kiln {
   if workshops.is_empty() { fail first.mistake(:no_workshop) }
 
   Kiln { positions: positions.names.map(name => name.text), workshops }
+}
+
+// The kiln has the first line's positions, and a workshop for each "workshop:" line. Every other
+// line is obeyed by the workshop that it stands under.
+spec fn is_kiln_of(kiln: Kiln, entries: [Entry]) -> Bool {
+  entries.size > 0
+    and names_in(entries[0]) returns names
+    and kiln.positions == names.map(name => name.text)
+    and kiln.workshops.size == titles_in(entries)
+    and Positions.read(entries[0]) returns positions
+    and are_obeyed(entries, kiln.workshops, positions)
 }
 
 spec fn titles_in(entries: [Entry]) -> Int { entries.count(entry => entry.heading is :workshop) }
@@ -101,6 +86,17 @@ spec fn obeys(workshop: Workshop, entry: Entry, positions: Positions) -> Bool {
   }
 }
 
+// The blank-line rule: only a "workshop:" line has a blank line anywhere between it and the entry
+// before. To keep it, `entries_of` marks each entry that follows a blank line, and `read_workshop`
+// refuses the marked ones.
+spec fn are_together(entries: [Entry], lines: [Str]) -> Bool {
+  every at in 1..entries.size {
+    entries[at].heading is :workshop or not has_blank(lines, entries[at - 1].line, entries[at].line)
+  }
+}
+
+// `details` has every entry between the title and the next "workshop:" line. So a second
+// "positions:" line among them is reported here, before any line is found to be missing.
 fn read_workshop(
   title: Entry,
   take name: Text,
@@ -125,7 +121,7 @@ fn read_workshop(
     }
   }
 
-  // No blank line parts any of its lines from its name.
+  // This is a step toward the blank-line rule, `are_together`.
   claim if succeeds {
     every entry in details { not entry.follows_blank }
   }
@@ -168,21 +164,15 @@ fn read_workshop(
       }
     }
 
-    // A second "positions:" line belongs to no workshop, and is refused below.
-    if entry.follows_blank and entry.heading is not :positions {
-      fail entry.mistake(:parted_from_workshop)
-    }
-
-    if details[..at].any(earlier => earlier.heading == entry.heading) {
-      fail entry.mistake(:repeated(entry.heading))
-    }
-
+    is_repeated = details[..at].any(earlier => earlier.heading == entry.heading)
     match entry.heading {
+      :positions | :workshop => fail entry.mistake(:repeated(entry.heading))
+      _ if entry.follows_blank => fail entry.mistake(:parted_from_workshop)
+      _ if is_repeated => fail entry.mistake(:repeated(entry.heading))
       :needs => need = need_in(entry)
       :prefers => prefers = positions.listed_in(entry)
       :too_tall_for => too_tall_for = Set.of(positions.listed_in(entry))
       :protected => is_protected = protection_in(entry)
-      :positions | :workshop => fail entry.mistake(:repeated(entry.heading))
     }
   }
 
