@@ -1,4 +1,4 @@
-import ./samples { protected_village }
+import ./samples { example_village, protected_village }
 import ./sheet
 
 // A sheet on which these workshops all have the same wishes.
@@ -12,7 +12,7 @@ fn rivals(names: [Str], need: Int, positions: Str) -> Text {
 }
 
 test "the page has a row for each workshop, and ends with the better ways" {
-  expect brief(sheet.read(protected_village).without_protection()) == """
+  expect brief(sheet.read(example_village)) == """
     HOW OFTEN, IN TEN FIRINGS
 
     Workshop  Needs  Top choice  Nothing  Short, straight  Short, back-and-forth

@@ -1,14 +1,13 @@
 // These tests run the real main on a simulated machine.
 import server/scenarios { CommandResult, run_command }
-import ./samples { protected_village }
+import ./samples { example_village, protected_village }
 
 const alone = "positions: a\nworkshop: Lan\nneeds: 1\nprefers: a\n"
-const village: [u8] = embed "../examples/village.txt"
 
 fn with_tool(scene: fn()) {
   files: [(Str, [u8])] = [
     ("alone", alone),
-    ("village", village),
+    ("village", example_village),
     ("protected", protected_village),
     ("legacy", [0xe0]),
   ]
@@ -41,8 +40,7 @@ test "the example prints what README.md shows" with scenarios {
         Gets nothing                   0    0.0%       0    0.0%
       """)
     expect printed.contains("Lan       Hương   possible  top 2   7/12 (0.58)   3/4 (0.75)\n")
-    expect run_command("village --brief").stdout
-      == brief(sheet.read(protected_village).without_protection())
+    expect run_command("village --brief").stdout == brief(sheet.read(example_village))
   })
 }
 
@@ -104,7 +102,7 @@ test "a limit above its workshop's line doesn't go to the workshop before" with 
 
 test "a limit that's left behind by a commented-out workshop goes to nobody" with scenarios {
   tuan = "workshop: Tuấn\nneeds: 1\nprefers: Giữa dưới, Cửa lò"
-  input = village.utf8_lossy().replace(tuan, "# " + tuan.replace("\n", "\n# "))
+  input = example_village.replace(tuan, "# " + tuan.replace("\n", "\n# "))
   with_tool(() => expect_refused(input, "--brief", line: 20))
 }
 

@@ -1,5 +1,9 @@
-// Kilns for tests.
+// Kilns and sheets for tests.
 import ./kiln { Kiln, Need, Position, Workshop }
+
+// The sheets that README.md uses.
+pub const example_village: Str = embed "../examples/village.txt"
+pub const protected_village: Str = embed "../examples/protected.txt"
 
 pub fn workshop(
   need: Need,
@@ -17,29 +21,3 @@ pub fn protected(need: Need, prefers: [Position]) -> Workshop {
 pub fn kiln_of(positions: Size, take workshops: List<Workshop>) -> Kiln {
   Kiln { positions: List.filled_by(positions, position => "p{position}"), workshops }
 }
-
-// The example's village, with the two workshops protected whose pots are tall.
-pub const protected_village = """
-  positions: Cửa lò, Giữa dưới, Giữa trên, Sát vách, Nóc lò, Cuối lò
-
-  workshop: Lan
-  needs: 2
-  prefers: Giữa dưới, Giữa trên, Sát vách, Cửa lò, Nóc lò
-  protected: no
-
-  workshop: Bình
-  needs: 2
-  prefers: Giữa trên, Giữa dưới, Cửa lò, Sát vách
-  too tall for: Giữa trên, Nóc lò
-  protected: yes
-
-  workshop: Hương
-  needs: 2
-  prefers: Giữa trên, Sát vách, Giữa dưới, Nóc lò, Cuối lò
-
-  workshop: Tuấn
-  needs: 1
-  prefers: Giữa dưới, Cửa lò
-  too tall for: Nóc lò
-  protected: yes
-  """

@@ -3,6 +3,7 @@ import ./heading { Heading }
 import ./mistake { Problem }
 import ./model { random_village, village_of }
 import ./name { is_same_name }
+import ./samples { example_village, protected_village }
 
 const start = "positions: a, b\nworkshop: Lan\n"
 
@@ -24,6 +25,10 @@ test "a sheet gives the positions, and each workshop's wishes" {
     Workshop.new("Nhà Lan", 2, [2, 0], Set.of([Position(1)])),
     Workshop.new("Bình, and sons", 1, [], Set()),
   ]
+}
+
+test "the two examples differ only in who is protected" {
+  expect read(protected_village).without_protection() == read(example_village)
 }
 
 test "whatever a village writes on its sheet is what reaches the kiln" (seed: Int) {
