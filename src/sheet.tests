@@ -100,12 +100,12 @@ test "an unusual line break can't hide a line in a comment or a name" {
   expect mistake_in("{start}{hidden}{wishes}{hidden}") == none
 }
 
-test "a name can't have a # in it, so a list that wraps can't be lost as a comment" {
-  wishes = "positions: #1, #2\nworkshop: Lan\nneeds: 1\nprefers: #1, #2\n"
-  expect mistake_in("{wishes}too tall for:\n  #1, #2") == (1, :hash_in_name)
-  expect mistake_in("{wishes}too tall for: #2\n  #1") == (1, :hash_in_name)
-  expect mistake_in("positions: a\nworkshop: Tổ #2") == (2, :hash_in_name)
-  expect mistake_in("{start}prefers: a # the front") == (3, :hash_in_name)
+test "a name can't have a # in it, on any line" {
+  name = each("#1", "# 1", "Shelf #1", "a # the front")
+  expect mistake_in("positions: {name}, b") == (1, :hash_in_name)
+  expect mistake_in("positions: a\nworkshop: {name}") == (2, :hash_in_name)
+  expect mistake_in("{start}prefers: {name}") == (3, :hash_in_name)
+  expect mistake_in("{start}too tall for: b, {name}") == (3, :hash_in_name)
 }
 
 test "the mistake says which line has run into a comment" {
@@ -139,16 +139,15 @@ test "a misplaced line break is refused, or else changes nobody's wishes" (seed:
 
   // A break just after the # would bring a commented-out line back, so these comments are words.
   var text = village.sheet(seed).replace("# too tall for: p0", "# big jars")
-  prefix = each("Shelf ", "Shelf #", "#", "# ")
   for at in 0..village.positions {
-    text = text.replace("p{at}", "{prefix}{at}").replace("P{at}", "{prefix.upper_ascii()}{at}")
+    text = text.replace("p{at}", "Shelf {at}").replace("P{at}", "SHELF {at}")
   }
 
   wishes = village.wishes.map(wish => {
     (wish.need, wish.usable(), Set.of(wish.too_tall_for), wish.is_protected)
   })
 
-  expect wishes_in(text) == if prefix.has('#') { none } else { wishes }
+  expect wishes_in(text) == wishes
   for slip in with_a_slip(text) {
     if wishes_in(slip) is some(found) { expect found == wishes }
   }
