@@ -15,6 +15,15 @@ fn with_tool(scene: fn()) {
   scenarios.run(main, autostart: false, files: files, scene)
 }
 
+// Runs the command on a sheet from standard input, which has to be refused at that line.
+fn expect_refused(input: Str, options: Str, line: Int) {
+  refused = run_command("- {options}", input: input)
+  expect refused.exit_code == 1 and refused.stdout == ""
+  expect refused.stderr.starts_with("kiln-lots: line {line}: ")
+}
+
+// The report, and the command line.
+
 test "a sheet is read from a file or from standard input" with scenarios {
   with_tool(() => {
     printed = CommandResult { stdout: report(sheet.read(alone)) }
@@ -43,6 +52,17 @@ test "the example prints what README.md shows" with scenarios {
     expect run_command("village --brief").stdout == brief(sheet.read(example_village))
   })
 }
+
+test "a wrong command line or a missing file exits with 2" with scenarios {
+  with_tool(() => {
+    expect run_command("absent")
+      == CommandResult { exit_code: 2, stderr: "kiln-lots: absent: no such file or folder\n" }
+    expect run_command("").exit_code == 2
+    expect run_command("--help").stdout.contains("too tall for:")
+  })
+}
+
+// Sheets that are refused.
 
 test "a mistake in the sheet exits with 1, and prints no odds" with scenarios {
   with_tool(() => {
@@ -77,11 +97,21 @@ test "a mistake's message says what's wrong with the line" with scenarios {
   })
 }
 
-// Runs the command on a sheet from standard input, which has to be refused at that line.
-fn expect_refused(input: Str, options: Str, line: Int) {
-  refused = run_command("- {options}", input: input)
-  expect refused.exit_code == 1 and refused.stdout == ""
-  expect refused.stderr.starts_with("kiln-lots: line {line}: ")
+test "a mistake in the sheet is reported in the same way with --brief" with scenarios {
+  with_tool(() => {
+    input = "positions: Cửa lò, Giữa\n\nworkshop: Lan\nneeds: 1\nprefers: Nóc lò\n"
+    expect run_command("- --brief", input: input) == CommandResult {
+      exit_code: 1,
+      stderr: "kiln-lots: line 5: the kiln has no position called \"Nóc lò\"\n",
+    }
+  })
+}
+
+test "a mistake in the sheet is reported before one in the draw" with scenarios {
+  with_tool(() => {
+    expect run_command("- --drawn Mai", input: "{alone}protected: maybe\n")
+      == CommandResult { exit_code: 1, stderr: "kiln-lots: line 5: expected \"yes\" or \"no\"\n" }
+  })
 }
 
 test "a limit above its workshop's line doesn't go to the workshop before" with scenarios {
@@ -121,6 +151,14 @@ test "a decimal comma doesn't make two shelves of one" with scenarios {
   input = "positions: Kệ 1,5 m\n\nworkshop: Lan\n{wishes}\nworkshop: Bình\n{wishes}"
   with_tool(() => expect_refused(input, "--brief", line: 1))
 }
+
+test "an invisible character doesn't make two shelves of one" with scenarios {
+  input = "positions: A, A\u{200b}\n\nworkshop: Lan\nneeds: 1\nprefers: A\n"
+    + "\nworkshop: Bình\nneeds: 1\nprefers: A\u{200b}\n"
+  with_tool(() => expect_refused(input, "--drawn Lan Bình", line: 1))
+}
+
+// Sheets that come close to those mistakes, and are accepted.
 
 test "other commas, comments and blank lines are read as usual" with scenarios {
   input = """
@@ -162,12 +200,6 @@ test "other commas, comments and blank lines are read as usual" with scenarios {
   with_tool(() => {
     expect run_command("- --brief", input: input) == CommandResult { stdout }
   })
-}
-
-test "an invisible character doesn't make two shelves of one" with scenarios {
-  input = "positions: A, A\u{200b}\n\nworkshop: Lan\nneeds: 1\nprefers: A\n"
-    + "\nworkshop: Bình\nneeds: 1\nprefers: A\u{200b}\n"
-  with_tool(() => expect_refused(input, "--drawn Lan Bình", line: 1))
 }
 
 test "names that look the same match, and are printed as they were declared" with scenarios {
@@ -218,14 +250,7 @@ test "names that look the same match, and are printed as they were declared" wit
   })
 }
 
-test "a wrong command line or a missing file exits with 2" with scenarios {
-  with_tool(() => {
-    expect run_command("absent")
-      == CommandResult { exit_code: 2, stderr: "kiln-lots: absent: no such file or folder\n" }
-    expect run_command("").exit_code == 2
-    expect run_command("--help").stdout.contains("too tall for:")
-  })
-}
+// The option --drawn.
 
 test "--drawn plays out the draw in place of the report" with scenarios {
   with_tool(() => {
@@ -301,6 +326,13 @@ test "a workshop's name can begin with a dash" with scenarios {
   })
 }
 
+test "a workshop called --brief can be drawn, after --" with scenarios {
+  with_tool(() => {
+    input = alone.replace("Lan", "--brief")
+    expect run_command("- --drawn -- --brief", input: input).stdout.contains("  --brief takes a\n")
+  })
+}
+
 test "a draw that doesn't name each workshop once exits with 2, and prints nothing" with scenarios {
   (names, message) = each(
     ("Bình Lan Hương", `"Tuấn" was left out`),
@@ -325,19 +357,14 @@ test "a workshop can't be drawn again under a name that looks the same" with sce
   })
 }
 
-test "a mistake in the sheet is reported before one in the draw" with scenarios {
-  with_tool(() => {
-    expect run_command("- --drawn Mai", input: "{alone}protected: maybe\n")
-      == CommandResult { exit_code: 1, stderr: "kiln-lots: line 5: expected \"yes\" or \"no\"\n" }
-  })
-}
-
 test "names without --drawn are a wrong command line, whatever the sheet has" with scenarios {
   with_tool(() => {
     refused = run_command(each("alone Lan", "legacy Lan", "alone --drwan Lan"))
     expect refused.exit_code == 2 and refused.stdout == "" and refused.stderr.contains("--drawn")
   })
 }
+
+// The option --brief.
 
 test "--brief prints the page in place of the report, before the sheet or after it" with scenarios {
   with_tool(() => {
@@ -367,22 +394,5 @@ test "--brief takes no names" with scenarios {
   with_tool(() => {
     refused = run_command("alone --brief Lan")
     expect refused.exit_code == 2 and refused.stdout == ""
-  })
-}
-
-test "a mistake in the sheet is reported in the same way with --brief" with scenarios {
-  with_tool(() => {
-    input = "positions: Cửa lò, Giữa\n\nworkshop: Lan\nneeds: 1\nprefers: Nóc lò\n"
-    expect run_command("- --brief", input: input) == CommandResult {
-      exit_code: 1,
-      stderr: "kiln-lots: line 5: the kiln has no position called \"Nóc lò\"\n",
-    }
-  })
-}
-
-test "a workshop called --brief can be drawn, after --" with scenarios {
-  with_tool(() => {
-    input = alone.replace("Lan", "--brief")
-    expect run_command("- --drawn -- --brief", input: input).stdout.contains("  --brief takes a\n")
   })
 }
