@@ -2,8 +2,8 @@
 
 import unicode
 import ./kiln { Kiln, WorkshopId }
-import ./odds { Odds }
-import ./report { better_ways, both_ways, protected_line }
+import ./report { better_ways, protected_line }
+import ./ways { Ways, both_ways }
 
 pub fn brief(kiln: Kiln) -> Text {
   ways = both_ways(kiln)
@@ -17,11 +17,12 @@ pub fn brief(kiln: Kiln) -> Text {
   [title, unicode.format_table(rows, []), better_ways(kiln, ways)].join("\n")
 }
 
-fn workshop_row(kiln: Kiln, id: WorkshopId, ways: [Odds]) -> List<Text> {
+fn workshop_row(kiln: Kiln, id: WorkshopId, ways: Ways) -> List<Text> {
   workshop = kiln.workshops[id]
 
-  // The first round settles these two chances, and it's the same by either way.
-  either = ways[0]
+  // The first round settles these two chances, so they're the same by either way, as
+  // `rules.ways_agree_on_top_and_nothing` proves.
+  either = ways.straight
   top_choice = workshop.ranking.first().map(top => either.tally.positions[top].won_by[id]) else 0
   row: List<Text> = [
     workshop.name,

@@ -6,6 +6,8 @@ import ./kiln { Kiln, Need, Position, WorkshopId }
 import ./odds
 import ./promise { Promise }
 import ./samples { kiln_of, workshop }
+import ./verdict { compare }
+import ./ways { both_ways }
 
 pub data Wish {
   need: Need,
@@ -285,13 +287,12 @@ test "envy agrees with the model" (seed: Int, turns: Turns) {
 
 test "the better way of taking turns agrees with the model" (seed: Int) {
   village = random_village(seed).with_and_without_protection(seed)
-  straight = odds.weigh(village.kiln(), :straight)
-  back_and_forth = odds.weigh(village.kiln(), :back_and_forth)
+  ways = both_ways(village.kiln())
   for id, wish in village.wishes {
     a = wish.tops(village.outcomes(:straight), id)
     b = wish.tops(village.outcomes(:back_and_forth), id)
     expect (first_ahead(a, b) is not none, first_ahead(b, a) is not none)
-      == match odds.compare(id, straight, back_and_forth) {
+      == match compare(id, ways) {
         :same | :only_safer(_) => (false, false)
         :better(way) | :better_but_riskier(way, _) => (way == :straight, way == :back_and_forth)
         :mixed(_, _) => (true, true)

@@ -6,7 +6,7 @@ import ./fraction { Fraction }
 import ./kiln { Kiln, WorkshopId }
 import ./lots
 import ./promise { Promise }
-import ./prospects { Lead, first_lead, is_first_lead, is_never_ahead }
+import ./prospects { is_never_ahead }
 import ./rules { is_free, outcome, share_size }
 import ./tally { Tally }
 
@@ -150,59 +150,4 @@ pub spec fn Odds.sees_ahead(self, viewer: Int, neighbor: Int) -> Bool {
 pub spec fn Odds.bears_out(self, grievance: Grievance) -> Bool {
   envious = grievance.envious
   grievance.envy.describes(@prospect(envious, envious), @prospect(envious, grievance.neighbor))
-}
-
-// Which way of taking turns a workshop would pick, going by its own ranking. The chances of single
-// positions don't say which of them come together, so the risk of going short can differ even where
-// they don't. The safer way is the one that leaves the workshop short less often.
-pub type Verdict =
-  | same
-  | only_safer(Turns)
-  | better(Turns)
-  | better_but_riskier(better: Turns, safer: Turns)
-  | mixed(first: Lead, second: Lead)
-
-pub fn compare(id: WorkshopId, first: Odds, second: Odds) -> Verdict {
-  // A way is better if it's ahead somewhere and behind nowhere, in the workshop's own share.
-  spec a = first.prospect(id, id)
-  spec b = second.prospect(id, id)
-  claim match (is_never_ahead(a, b), is_never_ahead(b, a)) {
-    (true, true) => result is :same | :only_safer(_)
-    (false, true) =>
-      result == :better(first.turns) or result == :better_but_riskier(first.turns, second.turns)
-    (true, false) =>
-      result == :better(second.turns) or result == :better_but_riskier(second.turns, first.turns)
-    (false, false) =>
-      result is :mixed(ahead, behind) and is_first_lead(ahead, a, b) and is_first_lead(behind, b, a)
-  }
-
-  // A workshop is never told that it makes no difference when its chance of a position, or its risk
-  // of going short, would change.
-  spec short_a = first.times_short(id)
-  spec short_b = second.times_short(id)
-  claim if result is :same { a == b and short_a == short_b }
-
-  // A way is never simply called better when it would leave the workshop short more often.
-  claim if result is :better(way) {
-    (way == first.turns and short_a <= short_b) or (way == second.turns and short_b <= short_a)
-  }
-
-  // A way is only called safer when it would leave the workshop short less often.
-  claim if result is :only_safer(way) | :better_but_riskier(_, way) {
-    (way == first.turns and short_a < short_b) or (way == second.turns and short_b < short_a)
-  }
-
-  under_first = first.viewpoints[id].prospects[id]
-  under_second = second.viewpoints[id].prospects[id]
-  added_risk = second.tally.risks[id].short - first.tally.risks[id].short
-  match (first_lead(under_first, under_second), first_lead(under_second, under_first)) {
-    (none, none) if added_risk > 0 => :only_safer(first.turns)
-    (none, none) if added_risk < 0 => :only_safer(second.turns)
-    (none, none) => :same
-    (some(_), none) if added_risk < 0 => :better_but_riskier(first.turns, second.turns)
-    (some(_), none) => :better(first.turns)
-    (none, some(_)) if added_risk > 0 => :better_but_riskier(second.turns, first.turns)
-    (none, some(_)) => :better(second.turns)
-    (some(ahead), some(behind)) => :mixed(ahead, behind)
-  }
 }

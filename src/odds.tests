@@ -1,3 +1,4 @@
+import ./prospects { Lead }
 import ./samples { kiln_of, workshop }
 import ./tally { PositionTally, Risk }
 
@@ -29,21 +30,4 @@ test "a workshop envies a neighbor who gets its second choice by asking for it f
   kiln = kiln_of(2, [workshop(1, [0, 1]), workshop(1, [0]), workshop(1, [1])])
   envy = Envy { grounds: :possible, lead: Lead { top: 2, more: 5, less: 4 } }
   expect weigh(kiln, each(Turns.all)).grievances() == [Grievance { envious: 0, neighbor: 2, envy }]
-}
-
-fn verdict_for_first(kiln: Kiln) -> Verdict {
-  compare(0, weigh(kiln, :straight), weigh(kiln, :back_and_forth))
-}
-
-test "each way of taking turns can be better, or neither" {
-  left = workshop(2, [0, 2])
-  right = workshop(2, [1, 2])
-  spoiler = workshop(1, [0])
-  expect verdict_for_first(kiln_of(3, [left, right, spoiler])) == :better(:straight)
-  expect verdict_for_first(kiln_of(3, [right, left, spoiler])) == :better(:back_and_forth)
-  expect verdict_for_first(kiln_of(3, [spoiler, left, right])) == :same
-
-  torn = kiln_of(4, [workshop(2, [1, 3, 0, 2]), workshop(2, [1, 0, 2]), workshop(2, [3])])
-  expect verdict_for_first(torn)
-    == :mixed(Lead { top: 4, more: 10, less: 9 }, Lead { top: 3, more: 7, less: 6 })
 }

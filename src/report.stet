@@ -4,19 +4,21 @@ import unicode
 import ./draft { Turns }
 import ./envy { Grounds }
 import ./kiln { Kiln, WorkshopId }
-import ./odds { Odds, Verdict, compare, weigh }
+import ./odds { Odds }
 import ./promise { Promise }
 import ./prospects { Lead }
+import ./verdict { Verdict, compare }
+import ./ways { Ways, both_ways }
 
 type Row = List<Text>
 
 pub fn report(kiln: Kiln) -> Text {
   ways = both_ways(kiln)
   var sections: List<Text> = [
-    opening(kiln, ways[0].tally.orders),
+    opening(kiln, ways.straight.tally.orders),
     workshop_chances(kiln, ways),
-    position_chances(kiln, ways[0]),
-    position_chances(kiln, ways[1]),
+    position_chances(kiln, ways.straight),
+    position_chances(kiln, ways.back_and_forth),
     grounds_for_envy(kiln, ways),
     comparison(kiln, ways),
   ]
@@ -26,10 +28,6 @@ pub fn report(kiln: Kiln) -> Text {
   sections.join("\n")
 }
 
-pub fn both_ways(kiln: Kiln) -> List<Odds> {
-  [weigh(kiln, :straight), weigh(kiln, :back_and_forth)]
-}
-
 fn opening(kiln: Kiln, orders: Int) -> Text {
   workshops = kiln.workshops.size.with_noun("workshop", "workshops")
   positions = kiln.positions.size.with_noun("position", "positions")
@@ -37,7 +35,7 @@ fn opening(kiln: Kiln, orders: Int) -> Text {
   "{workshops}, {positions}, {choosing_orders}.\n"
 }
 
-fn workshop_chances(kiln: Kiln, ways: [Odds]) -> Text {
+fn workshop_chances(kiln: Kiln, ways: Ways) -> Text {
   var rows = List<Row>()
   for id in 0..kiln.workshops.size {
     rows.push([])
@@ -47,7 +45,7 @@ fn workshop_chances(kiln: Kiln, ways: [Odds]) -> Text {
   "EACH WORKSHOP'S CHANCES\n{lay_out(rows)}"
 }
 
-fn workshop_rows(kiln: Kiln, id: WorkshopId, ways: [Odds]) -> List<Row> {
+fn workshop_rows(kiln: Kiln, id: WorkshopId, ways: Ways) -> List<Row> {
   workshop = kiln.workshops[id]
   var rows: List<Row> = [ways_heading("{workshop.name} needs {workshop.need}", ways)]
   for rank, position in workshop.ranking {
@@ -92,7 +90,7 @@ fn position_chances(kiln: Kiln, odds: Odds) -> Text {
     """
 }
 
-fn grounds_for_envy(kiln: Kiln, ways: [Odds]) -> Text {
+fn grounds_for_envy(kiln: Kiln, ways: Ways) -> Text {
   """
     GROUNDS FOR ENVY
     A workshop has grounds if a neighbor averages more of its top choices than it
@@ -128,7 +126,7 @@ fn top_choices(lead: Lead) -> Text {
   if lead.top == 1 { "top choice" } else { "top {lead.top}" }
 }
 
-fn comparison(kiln: Kiln, ways: [Odds]) -> Text {
+fn comparison(kiln: Kiln, ways: Ways) -> Text {
   rows = [
     ways_heading("", ways),
     average_row("Workshops left short, on average", ways, odds => {
@@ -149,10 +147,10 @@ fn comparison(kiln: Kiln, ways: [Odds]) -> Text {
     """
 }
 
-pub fn better_ways(kiln: Kiln, ways: [Odds]) -> Text {
+pub fn better_ways(kiln: Kiln, ways: Ways) -> Text {
   var verdicts = List<Row>()
   for id, workshop in kiln.workshops {
-    verdicts.push(["  {workshop.name}", describe_verdict(compare(id, ways[0], ways[1]), ways)])
+    verdicts.push(["  {workshop.name}", describe_verdict(compare(id, ways))])
   }
 
   """
@@ -161,22 +159,22 @@ pub fn better_ways(kiln: Kiln, ways: [Odds]) -> Text {
     """
 }
 
-fn describe_verdict(verdict: Verdict, ways: [Odds]) -> Text {
+fn describe_verdict(verdict: Verdict) -> Text {
   match verdict {
     :same => "no difference"
     :only_safer(safer) => "the same chance of each position, but {risk_note(safer)}"
     :better(turns) => turns.label
     :better_but_riskier(better, safer) => "{better.label}, but {risk_note(safer)}"
-    :mixed(first, second) => {
-      "it depends: {ways[0].turns.label} for its {top_choices(first)}, "
-        + "{ways[1].turns.label} for its {top_choices(second)}"
+    :mixed(straight, back_and_forth) => {
+      "it depends: {Turns.straight.label} for its {top_choices(straight)}, "
+        + "{Turns.back_and_forth.label} for its {top_choices(back_and_forth)}"
     }
   }
 }
 
 fn risk_note(safer: Turns) -> Text { "{safer.label} leaves it short less often" }
 
-fn protection(kiln: Kiln, ways: [Odds]) -> Text {
+fn protection(kiln: Kiln, ways: Ways) -> Text {
   ways_without = both_ways(kiln.without_protection())
   var rows: List<Row> = [ways_heading("Risk of going short", ways)]
   for id, workshop in kiln.workshops {
@@ -199,20 +197,20 @@ pub fn protected_line(kiln: Kiln) -> Text {
   "Protected: {names.join(", ")}"
 }
 
-fn average_row(take label: Text, ways: [Odds], count: fn(Odds) -> Int) -> Row {
+fn average_row(take label: Text, ways: Ways, count: fn(Odds) -> Int) -> Row {
   [label] + ways.map(odds => odds.per_order(count(odds)).average())
 }
 
-fn envy_row(grounds: Grounds, ways: [Odds]) -> Row {
-  counts = ways.map(odds => odds.grievances().count(found => found.envy.grounds == grounds))
-  ["Cases of {grounds.name} envy"] + counts.map(count => "{count}")
+fn envy_row(grounds: Grounds, ways: Ways) -> Row {
+  counts = ways.map(odds => "{odds.grievances().count(found => found.envy.grounds == grounds)}")
+  ["Cases of {grounds.name} envy"] + counts
 }
 
-fn ways_heading(take title: Text, ways: [Odds]) -> Row {
+fn ways_heading(take title: Text, ways: Ways) -> Row {
   [title] + ways.map(odds => "{odds.turns.label}")
 }
 
-fn chance_row(take label: Text, ways: [Odds], count: fn(Odds) -> Int) -> Row {
+fn chance_row(take label: Text, ways: Ways, count: fn(Odds) -> Int) -> Row {
   [label] + ways.map(odds => {
     chance = odds.per_order(count(odds))
     "{chance.exact()} {chance.percent().pad_start(7)}"
