@@ -2,13 +2,13 @@
 
 import unicode
 import ./kiln { Kiln, WorkshopId }
-import ./report { better_ways, protected_line }
 import ./ways { Ways, both_ways }
+import ./wording { better_ways, protected_line }
 
 pub fn brief(kiln: Kiln) -> Text {
   ways = both_ways(kiln)
   var title = "HOW OFTEN, IN TEN FIRINGS\n"
-  if kiln.workshops.any(workshop => workshop.is_protected) { title.add("{protected_line(kiln)}\n") }
+  if kiln.has_protection() { title.add("{protected_line(kiln)}\n") }
 
   heading: List<Text> = ["Workshop", "Needs", "Top choice", "Nothing"]
   var rows: List<List<Text>> = [heading + ways.map(odds => "Short, {odds.turns.label}")]

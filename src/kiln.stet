@@ -35,6 +35,8 @@ pub fn Workshop.new(
 pub data Kiln { positions: List<Text>, workshops: List<Workshop> }
   where 1 <= workshops.size <= max_workshops
 
+pub fn Kiln.has_protection(self) -> Bool { @workshops.any(workshop => workshop.is_protected) }
+
 // The same kiln and wishes, with nobody protected.
 pub fn Kiln.without_protection(self) -> Kiln {
   claim result.positions == @positions and result.workshops.size == @workshops.size

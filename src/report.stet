@@ -1,14 +1,12 @@
 // Lays out the odds for people to read.
 
 import unicode
-import ./draft { Turns }
 import ./envy { Grounds }
 import ./kiln { Kiln, WorkshopId }
 import ./odds { Odds }
 import ./promise { Promise }
-import ./prospects { Lead }
-import ./verdict { Verdict, compare }
 import ./ways { Ways, both_ways }
+import ./wording { better_ways, protected_line, top_choices }
 
 type Row = List<Text>
 
@@ -23,7 +21,7 @@ pub fn report(kiln: Kiln) -> Text {
     comparison(kiln, ways),
   ]
 
-  if kiln.workshops.any(workshop => workshop.is_protected) { sections.push(protection(kiln, ways)) }
+  if kiln.has_protection() { sections.push(protection(kiln, ways)) }
 
   sections.join("\n")
 }
@@ -122,10 +120,6 @@ fn grievance_table(kiln: Kiln, odds: Odds) -> Text {
   "With {odds.turns.label} turns:\n{unicode.format_table(rows, [])}"
 }
 
-fn top_choices(lead: Lead) -> Text {
-  if lead.top == 1 { "top choice" } else { "top {lead.top}" }
-}
-
 fn comparison(kiln: Kiln, ways: Ways) -> Text {
   rows = [
     ways_heading("", ways),
@@ -147,33 +141,6 @@ fn comparison(kiln: Kiln, ways: Ways) -> Text {
     """
 }
 
-pub fn better_ways(kiln: Kiln, ways: Ways) -> Text {
-  var verdicts = List<Row>()
-  for id, workshop in kiln.workshops {
-    verdicts.push(["  {workshop.name}", describe_verdict(compare(id, ways))])
-  }
-
-  """
-    The better way for each workshop, by its own ranking:
-    {unicode.format_table(verdicts, [])}
-    """
-}
-
-fn describe_verdict(verdict: Verdict) -> Text {
-  match verdict {
-    :same => "no difference"
-    :only_safer(safer) => "the same chance of each position, but {risk_note(safer)}"
-    :better(turns) => turns.label
-    :better_but_riskier(better, safer) => "{better.label}, but {risk_note(safer)}"
-    :mixed(straight, back_and_forth) => {
-      "it depends: {Turns.straight.label} for its {top_choices(straight)}, "
-        + "{Turns.back_and_forth.label} for its {top_choices(back_and_forth)}"
-    }
-  }
-}
-
-fn risk_note(safer: Turns) -> Text { "{safer.label} leaves it short less often" }
-
 fn protection(kiln: Kiln, ways: Ways) -> Text {
   ways_without = both_ways(kiln.without_protection())
   var rows: List<Row> = [ways_heading("Risk of going short", ways)]
@@ -190,11 +157,6 @@ fn protection(kiln: Kiln, ways: Ways) -> Text {
 
     {lay_out(rows)}
     """
-}
-
-pub fn protected_line(kiln: Kiln) -> Text {
-  names = kiln.workshops.filter(workshop => workshop.is_protected).map(workshop => workshop.name)
-  "Protected: {names.join(", ")}"
 }
 
 fn average_row(take label: Text, ways: Ways, count: fn(Odds) -> Int) -> Row {
