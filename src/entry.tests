@@ -1,8 +1,9 @@
 // Where a sheet's lines end, and what becomes of a line break that's out of place.
 import ./kiln { Need, Position }
-import ./model { random_village }
+import ./random_villages { random_village, with_and_without_protection }
 import ./sheet { read }
 import ./sheet_helpers { mistake_in, start }
+import ./sheet_writer { sheet_of }
 
 // The text with one line break too many or too few, in every way. A break may also take the place
 // of a comma, or the other way around.
@@ -42,10 +43,10 @@ test "an unusual line break can't hide a line in a comment or a name" {
 }
 
 test "a misplaced line break is refused, or else changes nobody's wishes" (seed: Int) {
-  village = random_village(seed).with_and_without_protection(seed)
+  village = with_and_without_protection(random_village(seed), seed)
 
   // A break just after the # would bring a commented-out line back, so these comments are words.
-  var text = village.sheet(seed).replace("# too tall for: p0", "# big jars")
+  var text = sheet_of(village, seed).replace("# too tall for: p0", "# big jars")
   for at in 0..village.positions {
     text = text.replace("p{at}", "Shelf {at}").replace("P{at}", "SHELF {at}")
   }

@@ -5,9 +5,13 @@ import ./brief { brief }
 import ./draft { Turns }
 import ./draw_report { draw_report }
 import ./kiln { Need, Position, WorkshopId }
-import ./model { Shares, Village, Wish, first_ahead, random_village, village_of }
+import ./model { Shares, Village, Wish, first_ahead }
+import ./random_villages {
+  random_village, village_of, with_and_without_protection, with_protection,
+}
 import ./report { report }
 import ./sheet
+import ./sheet_writer { sheet_of }
 
 // Every order's shares, under one way of taking turns.
 data Way { label: Text, outcomes: List<Shares> }
@@ -236,7 +240,7 @@ fn check_figures(village: Village, seed: Int) {
   chances.append(ways.flat_map(way => position_lines(village, way)))
   envy = ways.map(way => envy_lines(village, way))
 
-  lines = without_layout(report(sheet.read(village.sheet(seed))))
+  lines = without_layout(report(sheet.read(sheet_of(village, seed))))
   opening = lines[0].words().filter_map(word => word.replace(",", "").to_int())
   expect opening == [village.wishes.size, village.positions, ways[0].outcomes.size]
 
@@ -246,12 +250,12 @@ fn check_figures(village: Village, seed: Int) {
   expect lines[heading + 1 + explanation_lines..]
     == envy[0] + envy[1] + comparison_lines(village, ways, envy) + protection_lines(village, ways)
 
-  page = without_layout(brief(sheet.read(village.sheet(seed))))
+  page = without_layout(brief(sheet.read(sheet_of(village, seed))))
   for way in ways { expect page == brief_lines(village, ways, way) }
 }
 
 test "every printed figure agrees with the model" (seed: Int) {
-  check_figures(random_village(seed).with_and_without_protection(seed), seed)
+  check_figures(with_and_without_protection(random_village(seed), seed), seed)
 }
 
 fn wants(need: Need, take prefers: List<Position>) -> Wish {
@@ -267,7 +271,7 @@ test "every printed figure agrees with the model, where a ranking and a risk dis
     [wants(3, [1, 0, 2, 3, 4]), wants(1, [0, 3, 4]), wants(4, [1, 3, 2]), wants(1, [0, 1])],
   )
   village = Village { positions: 5, wishes }
-  expect report(sheet.read(village.sheet(0))).contains("leaves it short less often")
+  expect report(sheet.read(sheet_of(village, 0))).contains("leaves it short less often")
   check_figures(village, 0)
 }
 
@@ -283,7 +287,7 @@ test "every printed figure agrees with the model, in the larger villages with pr
   set_time_limit(120s)  // The model is slower still when it has a promise to keep.
   (workshops, positions) = each((5, 5), (5, 12), (6, 5), (6, 12), (7, 8), (8, 5))
   var rng = random.new(workshops)
-  check_figures(village_of(edit rng, positions, workshops).with_protection(positions), workshops)
+  check_figures(with_protection(village_of(edit rng, positions, workshops), positions), workshops)
 }
 
 fn draw_lines(village: Village, turns: Turns, order: [Int]) -> List<Text> {
@@ -321,10 +325,10 @@ test "every line of a played-out draw agrees with the model, in a village of any
   for workshops in 1..=8 {
     positions = 1 + rng.below(20)
     var village = village_of(edit rng, positions, workshops)
-    if has_protection { village = village.with_protection(seed) }
+    if has_protection { village = with_protection(village, seed) }
     var order = List.filled_by(workshops, id => Int(id))
     rng.shuffle(edit order)
-    text = draw_report(sheet.read(village.sheet(seed)), order.map(id => WorkshopId(id)))
+    text = draw_report(sheet.read(sheet_of(village, seed)), order.map(id => WorkshopId(id)))
     straight = ["WITH STRAIGHT TURNS"] + draw_lines(village, :straight, order)
     back_and_forth = ["WITH BACK-AND-FORTH TURNS"] + draw_lines(village, :back_and_forth, order)
     expect without_layout(text) == straight + back_and_forth

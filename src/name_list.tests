@@ -1,7 +1,8 @@
 // Which names and lists a sheet accepts.
-import ./model { random_village }
+import ./random_villages { random_village, with_protection }
 import ./sheet { read }
 import ./sheet_helpers { line_refused, mistake_in, start, whole }
+import ./sheet_writer { sheet_of }
 
 test "names are checked" {
   expect mistake_in("positions: a, A") == (1, :named_twice("A"))
@@ -57,7 +58,7 @@ test "a name can't have a # in it, on any line" {
 }
 
 test "a # anywhere but at the start of a line is refused" (seed: Int) {
-  lines = random_village(seed).with_protection(seed).sheet(seed).lines()
+  lines = sheet_of(with_protection(random_village(seed), seed), seed).lines()
   for index, line in lines {
     if line.starts_with("#") { continue }
     for at in 1..=line.size {

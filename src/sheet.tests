@@ -1,8 +1,11 @@
 import random
 import ./heading { Heading }
-import ./model { random_village, village_of }
+import ./random_villages {
+  random_village, village_of, with_and_without_protection, with_protection,
+}
 import ./samples { example_village, protected_village }
 import ./sheet_helpers { line_refused, mistake_in, start }
+import ./sheet_writer { sheet_of }
 
 // Good sheets.
 
@@ -30,8 +33,8 @@ test "whatever a village writes on its sheet is what reaches the kiln" (seed: In
   var rng = random.new(seed)
   positions = 1 + rng.below(60)
   workshops = 1 + rng.below(8)
-  village = village_of(edit rng, positions, workshops).with_and_without_protection(seed)
-  kiln = read(village.sheet(seed))
+  village = with_and_without_protection(village_of(edit rng, positions, workshops), seed)
+  kiln = read(sheet_of(village, seed))
   expect kiln.positions == List.filled_by(positions, at => "p{at}")
   expect kiln.workshops.size == workshops
   for id, wish in village.wishes {
@@ -74,7 +77,7 @@ test "eight workshops can draw lots, but not nine" {
 }
 
 test "a blank line is refused if it parts a line from its workshop, and only then" (seed: Int) {
-  text = random_village(seed).with_protection(seed).sheet(seed)
+  text = sheet_of(with_protection(random_village(seed), seed), seed)
   lines = text.lines()
   gap = each("", "  ", "\t\u{a0}", "\n", "# big jars\n", "\n# big jars")
   for at in 0..=lines.size {
