@@ -7,7 +7,7 @@ import ./model { first_ahead }
 import ./odds
 import ./promise { Promise }
 import ./random_villages {
-  random_village, village_of, with_and_without_protection, with_protection,
+  random_draws, random_village, village_of, with_and_without_protection, with_protection,
 }
 import ./verdict { compare }
 import ./ways { both_ways }
@@ -22,14 +22,7 @@ test "the promise agrees with the model, in a village of any size" (seed: Int) {
 }
 
 test "any one order agrees with the model, in a village of any size" (seed: Int, turns: Turns) {
-  has_protection = each(false, true)
-  var rng = random.new(seed)
-  for workshops in 1..=8 {
-    positions = 1 + rng.below(30)
-    var village = village_of(edit rng, positions, workshops)
-    if has_protection { village = with_protection(village, seed) }
-    var order = List.filled_by(workshops, id => WorkshopId(id))
-    rng.shuffle(edit order)
+  for (village, order) in random_draws(seed, max_positions: 30) {
     shares = village.play(turns, order.map(id => Int(id)))
     kiln = village.kiln()
     for at, holder in allot(kiln, Promise.new(kiln), order, turns).holders {
@@ -42,12 +35,7 @@ test "a played-out draw ends as the report counts it, and keeps the promise" (
   seed: Int,
   turns: Turns,
 ) {
-  var rng = random.new(seed)
-  for workshops in 1..=8 {
-    positions = 1 + rng.below(60)
-    village = with_protection(village_of(edit rng, positions, workshops), seed)
-    var order = List.filled_by(workshops, id => WorkshopId(id))
-    rng.shuffle(edit order)
+  for (village, order) in random_draws(seed, max_positions: 60) {
     kiln = village.kiln()
     holders = draw.play(kiln, order, turns).allotment.holders
     expect holders == allot(kiln, Promise.new(kiln), order, turns).holders

@@ -7,7 +7,7 @@ import ./draw_report { draw_report }
 import ./kiln { Need, Position, WorkshopId }
 import ./model { Shares, Village, Wish, first_ahead }
 import ./random_villages {
-  random_village, village_of, with_and_without_protection, with_protection,
+  random_draws, random_village, village_of, with_and_without_protection, with_protection,
 }
 import ./report { report }
 import ./sheet
@@ -290,9 +290,9 @@ test "every printed figure agrees with the model, in the larger villages with pr
   check_figures(with_protection(village_of(edit rng, positions, workshops), positions), workshops)
 }
 
-fn draw_lines(village: Village, turns: Turns, order: [Int]) -> List<Text> {
+fn draw_lines(village: Village, turns: Turns, order: [WorkshopId]) -> List<Text> {
   var lines = List<Text>(), stopped = Set<Int>()
-  shares = village.watch(turns, order, (round, id, share, passed_over) => {
+  shares = village.watch(turns, order.map(id => Int(id)), (round, id, share, passed_over) => {
     if stopped.has(id) { return }
     _ = lines.push_unique("Round {round + 1}")
     var line = "w{id} "
@@ -320,15 +320,8 @@ fn draw_lines(village: Village, turns: Turns, order: [Int]) -> List<Text> {
 }
 
 test "every line of a played-out draw agrees with the model, in a village of any size" (seed: Int) {
-  has_protection = each(false, true)
-  var rng = random.new(seed)
-  for workshops in 1..=8 {
-    positions = 1 + rng.below(20)
-    var village = village_of(edit rng, positions, workshops)
-    if has_protection { village = with_protection(village, seed) }
-    var order = List.filled_by(workshops, id => Int(id))
-    rng.shuffle(edit order)
-    text = draw_report(sheet.read(sheet_of(village, seed)), order.map(id => WorkshopId(id)))
+  for (village, order) in random_draws(seed, max_positions: 20) {
+    text = draw_report(sheet.read(sheet_of(village, seed)), order)
     straight = ["WITH STRAIGHT TURNS"] + draw_lines(village, :straight, order)
     back_and_forth = ["WITH BACK-AND-FORTH TURNS"] + draw_lines(village, :back_and_forth, order)
     expect without_layout(text) == straight + back_and_forth

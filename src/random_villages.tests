@@ -1,6 +1,6 @@
 // Makes random villages for tests.
 import random
-import ./kiln { Position }
+import ./kiln { Position, WorkshopId }
 import ./model { Village, Wish }
 
 // Small and crowded, so that wishes collide.
@@ -23,6 +23,21 @@ pub fn village_of(edit rng: random.Rng, positions: Size, workshops: Size) -> Vil
   }
 
   Village { positions, wishes }
+}
+
+// A village of each size, with and without protection, and an order of its lots.
+pub fn random_draws(seed: Int, max_positions: Size) -> List<(Village, List<WorkshopId>)> {
+  var rng = random.new(seed), draws = List<(Village, List<WorkshopId>)>()
+  for workshops in 1..=8 {
+    positions = 1 + rng.below(max_positions)
+    village = village_of(edit rng, positions, workshops)
+    var order = List.filled_by(workshops, id => WorkshopId(id))
+    rng.shuffle(edit order)
+    draws.push((village, order))
+    draws.push((with_protection(village, seed), order))
+  }
+
+  draws
 }
 
 // The village as it is, and in another run of the test with some or all of its workshops protected.
