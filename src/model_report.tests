@@ -1,5 +1,5 @@
-// Checks every figure that's printed for a sheet against the plain model. The layout and the fixed
-// explanations are left to report.tests.
+// Checks every figure that's printed for a sheet against the plain model. The layout is left to
+// report.tests.
 import random
 import ./brief { brief }
 import ./draft { Turns }
@@ -109,6 +109,14 @@ fn position_lines(village: Village, way: Way) -> List<Text> {
   lines
 }
 
+const envy_explained: List<Text> = [
+  "GROUNDS FOR ENVY",
+  "A workshop has grounds if a neighbor averages more of its top choices than it",
+  "does itself, counting no more than it needs. The grounds are clear if it is",
+  "nowhere ahead of that neighbor. Otherwise they are possible, and depend on how",
+  "much it values those choices.",
+]
+
 fn envy_lines(village: Village, way: Way) -> List<Text> {
   var lines = List<Text>()
   for id, wish in village.wishes {
@@ -204,6 +212,17 @@ fn protection_lines(village: Village, ways: [Way]) -> List<Text> {
   lines
 }
 
+// All of the report but its opening line.
+fn report_lines(village: Village, ways: [Way]) -> List<Text> {
+  var lines: List<Text> = ["EACH WORKSHOP'S CHANCES"]
+  for id in 0..village.wishes.size { lines.append(workshop_lines(village, id, ways)) }
+  lines.append(ways.flat_map(way => position_lines(village, way)))
+
+  envy = ways.map(way => envy_lines(village, way))
+  lines.append(envy_explained + envy[0] + envy[1])
+  lines + comparison_lines(village, ways, envy) + protection_lines(village, ways)
+}
+
 // The page has one column each for the top choice and for getting nothing. `either` fills those.
 fn brief_lines(village: Village, ways: [Way], either: Way) -> List<Text> {
   var names = List<Text>(), rows = List<Text>()
@@ -233,29 +252,26 @@ fn without_layout(text: Str) -> List<Text> {
   text.lines().filter(line => not line.is_blank()).map(line => line.words().list().join(" "))
 }
 
-fn check_figures(village: Village, seed: Int) {
-  ways = ways_of(village)
-  var chances: List<Text> = ["EACH WORKSHOP'S CHANCES"]
-  for id in 0..village.wishes.size { chances.append(workshop_lines(village, id, ways)) }
-  chances.append(ways.flat_map(way => position_lines(village, way)))
-  envy = ways.map(way => envy_lines(village, way))
-
+fn check_report(village: Village, ways: [Way], seed: Int) {
   lines = without_layout(report(sheet.read(sheet_of(village, seed))))
   opening = lines[0].words().filter_map(word => word.replace(",", "").to_int())
   expect opening == [village.wishes.size, village.positions, ways[0].outcomes.size]
+  expect lines[1..] == report_lines(village, ways)
+}
 
-  heading = lines.find("GROUNDS FOR ENVY") else panic("no section on envy")
-  explanation_lines = 4
-  expect lines[1..heading] == chances
-  expect lines[heading + 1 + explanation_lines..]
-    == envy[0] + envy[1] + comparison_lines(village, ways, envy) + protection_lines(village, ways)
-
+fn check_brief(village: Village, ways: [Way], seed: Int) {
   page = without_layout(brief(sheet.read(sheet_of(village, seed))))
   for way in ways { expect page == brief_lines(village, ways, way) }
 }
 
-test "every printed figure agrees with the model" (seed: Int) {
-  check_figures(with_and_without_protection(random_village(seed), seed), seed)
+test "every figure in the report agrees with the model" (seed: Int) {
+  village = with_and_without_protection(random_village(seed), seed)
+  check_report(village, ways_of(village), seed)
+}
+
+test "every figure on the one-page summary agrees with the model" (seed: Int) {
+  village = with_and_without_protection(random_village(seed), seed)
+  check_brief(village, ways_of(village), seed)
 }
 
 fn wants(need: Need, take prefers: List<Position>) -> Wish {
@@ -272,7 +288,9 @@ test "every printed figure agrees with the model, where a ranking and a risk dis
   )
   village = Village { positions: 5, wishes }
   expect report(sheet.read(sheet_of(village, 0))).contains("leaves it short less often")
-  check_figures(village, 0)
+  ways = ways_of(village)
+  check_report(village, ways, 0)
+  check_brief(village, ways, 0)
 }
 
 test "every printed figure agrees with the model, in the larger villages" {
@@ -280,14 +298,20 @@ test "every printed figure agrees with the model, in the larger villages" {
   workshops = each(5..=8)
   positions = each(5, 12)  // Too few for everyone to get one, and enough for a second round.
   var rng = random.new(workshops)
-  check_figures(village_of(edit rng, positions, workshops), workshops)
+  village = village_of(edit rng, positions, workshops)
+  ways = ways_of(village)
+  check_report(village, ways, workshops)
+  check_brief(village, ways, workshops)
 }
 
 test "every printed figure agrees with the model, in the larger villages with protection" {
   set_time_limit(120s)  // The model is slower still when it has a promise to keep.
   (workshops, positions) = each((5, 5), (5, 12), (6, 5), (6, 12), (7, 8), (8, 5))
   var rng = random.new(workshops)
-  check_figures(with_protection(village_of(edit rng, positions, workshops), positions), workshops)
+  village = with_protection(village_of(edit rng, positions, workshops), positions)
+  ways = ways_of(village)
+  check_report(village, ways, workshops)
+  check_brief(village, ways, workshops)
 }
 
 fn draw_lines(village: Village, turns: Turns, order: [WorkshopId]) -> List<Text> {
