@@ -4,6 +4,7 @@
 
 import ./kiln { Workshop, WorkshopId }
 import ./prospects { Lead, first_lead, is_first_lead, is_never_ahead }
+import ./rules { is_held_by }
 
 // What one workshop sees in everybody's share, its own included. `prospects[id][rank]` is the
 // number of orders in which that share has a position of that rank that the viewer would use.
@@ -20,10 +21,6 @@ pub spec fn would_use(viewer: Workshop, holders: [WorkshopId?], id: Int, rank: I
   0 <= rank < viewer.ranking.size
     and is_held_by(holders, viewer.ranking[rank], id)
     and viewer.ranking[..rank].count(better => is_held_by(holders, better, id)) < viewer.need
-}
-
-pub spec fn is_held_by(holders: [WorkshopId?], position: Int, id: Int) -> Bool {
-  0 <= position < holders.size and holders[position] is some(holder) and holder == id
 }
 
 // It makes no difference to a workshop who gets the positions that aren't in its ranking.

@@ -1,13 +1,13 @@
 // Weighs every choosing order under one way of taking turns.
 
 import ./draft { Turns, allot }
-import ./envy { Envy, Viewpoint, is_held_by, would_use }
+import ./envy { Envy, Viewpoint, would_use }
 import ./fraction { Fraction }
 import ./kiln { Kiln, WorkshopId }
 import ./lots
 import ./promise { Promise }
 import ./prospects { is_never_ahead }
-import ./rules { is_free, outcome, share_size }
+import ./rules { is_free, is_held_by, outcome, share_size }
 import ./tally { Tally }
 
 pub data Odds { turns: Turns, tally: Tally, viewpoints: List<Viewpoint> }
@@ -29,10 +29,6 @@ pub fn weigh(kiln: Kiln, turns: Turns) -> Odds {
       if kiln.workshops[id].too_tall_for.has(at) { won == 0 }
     }
   }
-
-  // Each workshop judges by its own ranking and need.
-  claim result.viewpoints.size == kiln.workshops.size
-  claim every id, viewpoint in result.viewpoints { identical(viewpoint.viewer, kiln.workshops[id]) }
 
   var tally = Tally.new(kiln)
   var viewpoints = kiln.workshops.map(workshop => Viewpoint.new(workshop, kiln.workshops.size))

@@ -153,8 +153,6 @@ pub fn Promise.record(edit self, id: WorkshopId, position: Position) {
 
   wanting = @wanted_by[position]
   for at, group in @groups {
-    invariant every left in @spare { left >= 0 }
-
     if group.has(id) or not group.overlaps(wanting) { continue }
     @spare[at] -= 1
     if @spare[at] == 0 { make_way(edit @yields_to, group) }

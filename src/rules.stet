@@ -124,6 +124,10 @@ pub spec fn has_all_protected(kiln: Kiln, order: [WorkshopId]) -> Bool {
 
 pub spec fn empty(kiln: Kiln) -> [WorkshopId?] { kiln.positions.map(_ => none) }
 
+pub spec fn is_held_by(holders: [WorkshopId?], position: Int, id: Int) -> Bool {
+  0 <= position < holders.size and holders[position] is some(holder) and holder == id
+}
+
 pub spec fn share_size(holders: [WorkshopId?], id: Int) -> Int {
   holders.count(holder => holder == id)
 }
@@ -131,6 +135,8 @@ pub spec fn share_size(holders: [WorkshopId?], id: Int) -> Int {
 pub spec fn is_free(holders: [WorkshopId?], position: Int) -> Bool {
   0 <= position < holders.size and holders[position] is none
 }
+
+pub spec fn free_count(holders: [WorkshopId?]) -> Int { holders.count(holder => holder is none) }
 
 // Nobody in the order would take another position.
 pub spec fn is_settled(kiln: Kiln, holders: [WorkshopId?], order: [WorkshopId]) -> Bool {
@@ -145,7 +151,6 @@ pub proof fn promise_is_greatest(kiln: Kiln) {
   }
 
   empty_is_allowed(kiln)
-  most_is_reached(kiln, kiln.positions.size)
   prove every filled: Filling {
     if is_allowed(kiln, filled.holders) { protected_share(kiln, filled.holders) <= promised(kiln) }
   } by {

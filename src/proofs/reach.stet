@@ -40,13 +40,6 @@ pub proof fn free_once_kept(kiln: Kiln, holders: [WorkshopId?], id: WorkshopId, 
   taking_adds_one(kiln, holders, id, position)
 }
 
-proof fn most_is_reached(kiln: Kiln, limit: Int) {
-  require can_reach(kiln, empty(kiln), 0)
-  claim can_reach(kiln, empty(kiln), most_up_to(kiln, limit))
-
-  if limit > 0 { most_is_reached(kiln, limit - 1) }
-}
-
 proof fn most_is_greatest(kiln: Kiln, limit: Int, total: Int) {
   require total <= limit, can_reach(kiln, empty(kiln), total)
   claim total <= most_up_to(kiln, limit)

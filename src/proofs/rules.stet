@@ -2,8 +2,6 @@
 
 part of rules
 
-pub spec fn free_count(holders: [WorkshopId?]) -> Int { holders.count(holder => holder is none) }
-
 // Once nobody would take another position, the rounds that remain change nothing.
 pub proof fn settled_is_final(kiln: Kiln, order: [WorkshopId], turns: Turns, rounds: Int) {
   require rounds >= 0, is_settled(kiln, after_rounds(kiln, order, turns, rounds), order)
