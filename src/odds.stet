@@ -40,7 +40,19 @@ pub fn weigh(kiln: Kiln, turns: Turns) -> Odds {
 
     allotment = allot(kiln, promise, order, turns)
     tally.add(kiln, allotment)
+    spec before = viewpoints
     for edit viewpoint in viewpoints { viewpoint.add(allotment.holders) }
+
+    // Each count has grown by just this order. Without this step, the proof takes a long search.
+    prove every viewer, workshop in kiln.workshops {
+      every id, prospect in viewpoints[viewer].prospects {
+        every rank, used in prospect {
+          used
+            == before[viewer].prospects[id][rank]
+              + Int(would_use(workshop, allotment.holders, id, rank))
+        }
+      }
+    }
   }
 
   Odds { turns, tally, viewpoints }

@@ -42,7 +42,8 @@ pub fn read(text: Str) -> Kiln {
 
     end = 1 + (rest[1..].find_where(entry => entry.heading is :workshop) else rest.size - 1)
     workshops.push(read_workshop(title, name.text, rest[1..end], positions))
-    prove titles_in(entries[..done + end]) == titles_in(entries[..done]) + 1
+    prove titles_in(rest[1..end]) == 0
+    prove entries[..done + end] == entries[..done + 1] + rest[1..end]
     names.push(name)
     rest = rest[end..]
   }
