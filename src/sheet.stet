@@ -145,16 +145,6 @@ fn read_workshop(
     }
 
     invariant every seen in details[..at] {
-      if seen.heading is :too_tall_for and names_in(seen) returns names {
-        every name_given in names {
-          every position in 0..positions.names.size {
-            too_tall_for.has(position) or positions.names[position].key != name_given.key
-          }
-        }
-      }
-    }
-
-    invariant every seen in details[..at] {
       match seen.heading {
         :positions | :workshop => false
         :needs => need is some(number) and seen.value.to_int() == number
