@@ -48,7 +48,24 @@ test "the example prints what README.md shows" with scenarios {
         Gets fewer than 2          11/24   45.8%    5/12   41.7%
         Gets nothing                   0    0.0%       0    0.0%
       """)
-    expect printed.contains("Lan       Hương   possible  top 2   7/12 (0.58)   3/4 (0.75)\n")
+    expect printed.contains("""
+      With straight turns:
+        Workshop  Envies  Grounds   Of its  It gets       Neighbor gets
+        Lan       Hương   possible  top 2   7/12 (0.58)   3/4 (0.75)
+
+      """)
+    expect run_command("village --drawn Lan Hương Bình Tuấn").stdout.starts_with("""
+      WITH STRAIGHT TURNS
+      Round 1
+        Lan takes Giữa dưới
+        Hương takes Giữa trên
+        Bình takes Cửa lò
+        Tuấn stops with 0 of 1
+      Round 2
+        Lan takes Sát vách
+        Hương takes Nóc lò
+        Bình stops with 1 of 2
+      """)
     expect run_command("village --brief").stdout == brief(sheet.read(example_village))
   })
 }
